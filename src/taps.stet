@@ -1,0 +1,64 @@
+// The model's taps: where each one is, and how much of the wall it stands for.
+import csv
+
+// Square meters. Areas are exact, so that sharing one out can't change a face's total.
+pub type SquareMeters = Decimal(9)
+pub type Area = SquareMeters where it > 0, "must be more than 0"
+
+// The range keeps squared distances within an Int.
+pub type Meters = Decimal(5)
+pub type Coordinate = Meters where -2000 <= it <= 2000
+
+pub data Position { x: Coordinate, y: Coordinate, z: Coordinate }
+
+pub data Tap {
+  name: Text,
+  face: Text,
+  floor: Int,
+  position: Position,
+  facing: F64,  // The wall's outward normal, in degrees counterclockwise from +x.
+  area: Area,
+}
+
+pub data TableError { message: Text }
+
+type Name = Text where not it.is_empty(), "can't be blank"
+
+data Row { tap: Name, face: Name, floor: Int, x: F64, y: F64, z: F64, facing: F64, area: Area }
+Row is csv.Csv
+
+fn coordinate(meters: F64) -> Coordinate? {
+  Coordinate.of(try Meters.from_float(meters, :half_even))
+}
+
+fn Row.position(self) -> Position? {
+  Position { x: try coordinate(@x), y: try coordinate(@y), z: try coordinate(@z) }
+}
+
+fn Row.error(self, problem: Str) -> TableError { TableError { message: "tap {@tap}: {problem}" } }
+
+fn Row.to_tap(self) -> Tap {
+  position = @position() else fail @error("x, y and z must be within 2,000 m of the origin")
+  if not @facing.is_finite() { fail @error("facing must be a number of degrees") }
+  Tap { name: @tap, face: @face, floor: @floor, position, facing: @facing, area: @area }
+}
+
+// Reads the tap table, which is CSV with a header row.
+pub fn read_table(text: Str) -> List<Tap> {
+  rows = csv.decode<Row>(text, ',', csv.RecordOptions { trim_cells: true }) catch e {
+    fail TableError { message: "{e}" }
+  }
+
+  if rows.is_empty() { fail TableError { message: "the table has no taps" } }
+
+  var names = Set<Text>()
+  for row in rows {
+    if names.has(row.tap) { fail row.error("it's listed twice") }
+    names.add(row.tap)
+  }
+
+  rows.map(row => row.to_tap())
+}
+
+// Returns the floors that have taps, from the lowest up.
+pub fn floors(taps: [Tap]) -> List<Int> { Set.of(taps.map(tap => tap.floor)).keys().sorted() }
