@@ -1,5 +1,6 @@
 // The model's taps: where each one is, and how much of the wall it stands for.
 import csv
+import ./tubing { Tube }
 
 // Square meters. Areas are exact, so that sharing one out can't change a face's total.
 pub type SquareMeters = Decimal(9)
@@ -18,13 +19,26 @@ pub data Tap {
   position: Position,
   facing: F64,  // The wall's outward normal, in degrees counterclockwise from +x.
   area: Area,
+  tube: Tube,
 }
 
 pub data TableError { message: Text }
 
 type Name = Text where not it.is_empty(), "can't be blank"
 
-data Row { tap: Name, face: Name, floor: Int, x: F64, y: F64, z: F64, facing: F64, area: Area }
+data Row {
+  tap: Name,
+  face: Name,
+  floor: Int,
+  x: F64,
+  y: F64,
+  z: F64,
+  facing: F64,
+  area: Area,
+  sensor: Text,
+  changes: Text?,
+}
+
 Row is csv.Csv
 
 fn coordinate(meters: F64) -> Coordinate? {
@@ -40,7 +54,8 @@ fn Row.error(self, problem: Str) -> TableError { TableError { message: "tap {@ta
 fn Row.to_tap(self) -> Tap {
   position = @position() else fail @error("x, y and z must be within 2,000 m of the origin")
   if not @facing.is_finite() { fail @error("facing must be a number of degrees") }
-  Tap { name: @tap, face: @face, floor: @floor, position, facing: @facing, area: @area }
+  tube = Tube.read(@sensor, @changes else "") catch e { fail @error(e.message) }
+  Tap { name: @tap, face: @face, floor: @floor, position, facing: @facing, area: @area, tube }
 }
 
 // Reads the tap table, which is CSV with a header row.
@@ -57,7 +72,13 @@ pub fn read_table(text: Str) -> List<Tap> {
     names.add(row.tap)
   }
 
-  rows.map(row => row.to_tap())
+  taps = rows.map(row => row.to_tap())
+  tubing.check_for_clashes(taps.map(tap => tap.tube)) catch clash {
+    pair = "taps {taps[clash.first].name} and {taps[clash.second].name}"
+    fail TableError { message: "{pair} are both on sensor {clash.sensor} in run {clash.run}" }
+  }
+
+  taps
 }
 
 // Returns the floors that have taps, from the lowest up.

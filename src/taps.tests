@@ -1,4 +1,4 @@
-const header = "tap,face,floor,x,y,z,facing,area\n"
+const header = "tap,face,floor,x,y,z,facing,area,sensor,changes\n"
 
 fn refusal(rows: Str) -> Text {
   _ = read_table("{header}{rows}") catch e { return e.message }
@@ -6,24 +6,28 @@ fn refusal(rows: Str) -> Text {
 }
 
 test "a row becomes a tap, with its position rounded and its area exact" {
-  taps = read_table("{header}N1, north, 3, 0.0333333333, 0.05, 0.4, 90, 0.001250001\n")
+  taps = read_table("{header}N1, north, 3, 0.0333333333, 0.05, 0.4, 90, 0.001250001, 7, 2:9\n")
   position = Position { x: 0.03333, y: 0.05, z: 0.4 }
-  expect taps
-    == [Tap { name: "N1", face: "north", floor: 3, position, facing: 90.0, area: 0.001250001 }]
+  tube = Tube { first_sensor: 7, changes: [tubing.Change { from_run: 2, sensor: 9 }] }
+  expect taps == [
+    Tap { name: "N1", face: "north", floor: 3, position, facing: 90.0, area: 0.001250001, tube },
+  ]
 }
 
 test "floors are listed once each, from the lowest up" {
-  expect floors(read_table("{header}a,n,10,0,0,0,0,1\nb,n,2,0,0,0,0,1\nc,n,10,0,0,0,0,1"))
+  expect floors(read_table("{header}a,n,10,0,0,0,0,1,1,\nb,n,2,0,0,0,0,1,2,\nc,n,10,0,0,0,0,1,3,"))
     == [2, 10]
 }
 
 test refusal {
-  ""                                 => "the table has no taps"
-  "a,n,1,0,0,0,0,1\na,s,1,0,0,0,0,1" => "tap a: it's listed twice"
-  "a,n,1,0,2001,0,0,1"               => "tap a: x, y and z must be within 2,000 m of the origin"
-  "a,n,1,0,0,0,NaN,1"                => "tap a: facing must be a number of degrees"
-  "a,n,1,0,0,0,0,0"                  => "area: must be more than 0, on line 2"
-  "a,n,1,0,0,0,0,0.0000000015"       => "area: must be a number with at most 9 decimal places, on line 2"
-  "a,,1,0,0,0,0,1"                   => "face: can't be blank, on line 2"
-  "a,n,1,0,0,0,0"                    => "a row has a different number of cells than the header, on line 2"
+  ""                                       => "the table has no taps"
+  "a,n,1,0,0,0,0,1,1,\na,s,1,0,0,0,0,1,2," => "tap a: it's listed twice"
+  "a,n,1,0,2001,0,0,1,1,"                  => "tap a: x, y and z must be within 2,000 m of the origin"
+  "a,n,1,0,0,0,NaN,1,1,"                   => "tap a: facing must be a number of degrees"
+  "a,n,1,0,0,0,0,0,1,"                     => "area: must be more than 0, on line 2"
+  "a,n,1,0,0,0,0,0.0000000015,1,"          => "area: must be a number with at most 9 decimal places, on line 2"
+  "a,,1,0,0,0,0,1,1,"                      => "face: can't be blank, on line 2"
+  "a,n,1,0,0,0,0"                          => "a row has a different number of cells than the header, on line 2"
+  "a,n,1,0,0,0,0,1,1,4"                    => "tap a: a change must look like 4:17 or 4:off"
+  "a,n,1,0,0,0,0,1,1,4:2\nb,n,1,0,0,0,0,1,2," => "taps a and b are both on sensor 2 in run 4"
 }
