@@ -1,0 +1,78 @@
+// Gathers the log's scans into runs, and takes the sensors' drift out of them.
+import ./log { Header }
+import ./scans { Scan, Time }
+
+// One wind direction's raw scans, in order of time. `zeros` go from the last one before the
+// samples to the first one after them, as far as the log has those.
+pub data Run { header: Header, samples: List<Scan>, zeros: List<Scan> }
+
+// Holds each run only until the zero after it arrives, so that a long log needn't fit in memory.
+pub type Collector { waiting: List<Run> = [], zeros: List<Scan> = [] }
+
+pub fn Collector.new() -> Collector { Collector {} }
+
+pub fn Collector.start_run(edit self, header: Header) {
+  @waiting.push(Run { header, samples: [], zeros: [] })
+}
+
+pub fn Collector.add_zero(edit self, take zero: Scan) { @zeros.push(zero) }
+
+pub fn Collector.add_sample(edit self, take sample: Scan) {
+  edit run = @waiting.last() else panic("the parser refuses a sample before the first header")
+  run.samples.push(sample)
+}
+
+// Removes the oldest run, if nothing that's still to come in the log could affect it.
+pub fn Collector.take_finished(edit self, log_has_ended: Bool) -> Run? {
+  oldest = try @waiting.first()
+  if not log_has_ended and (@waiting.size == 1 or ends_after(oldest.samples, @zeros)) {
+    return none
+  }
+
+  var run = @waiting.remove(0)
+  run.zeros = zeros_around(run.samples, @zeros)
+  run
+}
+
+// Whether there's a sample with no zero after it.
+fn ends_after(samples: [Scan], zeros: [Scan]) -> Bool {
+  sample = samples.last() else return false
+  zero = zeros.last() else return true
+  zero.time < sample.time
+}
+
+fn count_before(zeros: [Scan], time: Time) -> Int {
+  zeros.partition_point(zero => zero.time < time)
+}
+
+fn zeros_around(samples: [Scan], zeros: [Scan]) -> List<Scan> {
+  first = samples.first() else return []
+  last = samples[samples.size - 1]
+  from = max(count_before(zeros, first.time) - 1, 0)
+  upto = min(count_before(zeros, last.time) + 1, zeros.size)
+  copy zeros[from..upto]
+}
+
+// Whether every sample has a zero on both sides, so that its drift is known.
+pub fn Run.is_between_zeros(self) -> Bool {
+  sample = @samples.first() else return false
+  zero = @zeros.first() else return false
+  zero.time < sample.time and not ends_after(@samples, @zeros)
+}
+
+// Subtracts what each sensor would have read with no wind. That's on the straight line between the
+// zeros before and after the sample, or is the nearest zero if there's one on only one side.
+pub fn remove_drift(edit samples: [Scan], zeros: [Scan]) {
+  require not zeros.is_empty()
+
+  for edit sample in samples {
+    earlier_count = count_before(zeros, sample.time)
+    before = zeros[max(earlier_count - 1, 0)]
+    after = zeros[min(earlier_count, zeros.size - 1)]
+    span = F64(after.time - before.time)
+    progress = if span == 0.0 { 0.0 } else { F64(sample.time - before.time) / span }
+    for i, edit pressure in sample.pressures {
+      pressure -= before.pressures[i] + (after.pressures[i] - before.pressures[i]) * progress
+    }
+  }
+}
