@@ -1,0 +1,77 @@
+// Decides which taps are dead during a run.
+import ./runs { Run }
+import ./scans { Scan }
+import ./tubing { Sensor }
+
+// A straight line fits any two readings, so it takes three to see a fluctuation.
+pub const fewest_samples = 3
+
+pub type Stretch = Int where it >= fewest_samples
+
+pub type Fault =
+  | off  // The table says that the tap has no sensor.
+  | out_of_range  // The sensor saturated, or gave no reading.
+  | zero_jumped  // Its zeros are too far apart for drift, as when a tube traps pressure.
+  | flat  // It doesn't feel the wind's gusts, so the tube is blocked or the sensor is stuck.
+
+// `flat_below` and `max_drift` are fractions of the run's dynamic pressure.
+pub data Limits { flat_below: F64, max_drift: F64, stretch: Stretch }
+
+// The root mean square of a sensor's readings about their best straight line. Measuring from a line
+// keeps drift or a slow leak from passing for wind.
+fn fluctuation(samples: [Scan], column: Int) -> F64 {
+  count = F64(samples.size)
+  var mean_time = 0.0, mean_pressure = 0.0
+  for sample in samples {
+    mean_time += F64(sample.time - samples[0].time) / count
+    mean_pressure += sample.pressures[column] / count
+  }
+
+  var time_squares = 0.0, products = 0.0, pressure_squares = 0.0
+  for sample in samples {
+    time = F64(sample.time - samples[0].time) - mean_time
+    pressure = sample.pressures[column] - mean_pressure
+    time_squares += time * time
+    products += time * pressure
+    pressure_squares += pressure * pressure
+  }
+
+  // Rounding can leave a perfect line's remainder just below zero.
+  ((pressure_squares - products * products / time_squares).abs() / count).sqrt()
+}
+
+// The run is judged in equal parts, so that a tube that blocks partway through is caught too.
+fn has_flat_stretch(run: Run, column: Int, limits: Limits) -> Bool {
+  size = run.samples.size
+  parts = max(size / limits.stretch, 1)
+  for part in 0..parts {
+    samples = run.samples[part * size / parts..(part + 1) * size / parts]
+    if fluctuation(samples, column) < limits.flat_below * run.header.q { return true }
+  }
+
+  false
+}
+
+fn has_zero_jump(run: Run, column: Int, limits: Limits) -> Bool {
+  for at in 1..run.zeros.size {
+    jump = run.zeros[at].pressures[column] - run.zeros[at - 1].pressures[column]
+    if jump.abs() > limits.max_drift * run.header.q { return true }
+  }
+
+  false
+}
+
+fn has_gap(scans: [Scan], column: Int) -> Bool {
+  scans.any(scan => scan.pressures[column].is_nan())
+}
+
+// Returns why a sensor can't be trusted during a run, or none if it's working.
+pub fn fault_of(run: Run, sensor: Sensor, limits: Limits) -> Fault? {
+  require run.samples.size >= fewest_samples
+
+  column = sensor - 1
+  if has_gap(run.zeros, column) or has_gap(run.samples, column) { return :out_of_range }
+  if has_flat_stretch(run, column, limits) { return :flat }
+  if has_zero_jump(run, column, limits) { return :zero_jumped }
+  none
+}

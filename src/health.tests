@@ -1,0 +1,47 @@
+import ./log { Header }
+import ./scans { Time }
+
+// With q at 100 Pa, a sensor is flat below 1 Pa, and its zero may move by 20 Pa.
+const limits = Limits { flat_below: 0.01, max_drift: 0.2, stretch: 4 }
+
+// Sensor 1 is stuck throughout, and sensor 2 is the one that's judged.
+fn scans_of(pressures: [F64]) -> List<Scan> {
+  List.filled_by(pressures.size, at => Scan { time: Time(at), pressures: [7.0, pressures[at]] })
+}
+
+fn judge(samples: [F64], zeros: [F64] = [0.0, 0.0]) -> Fault? {
+  header = Header { run: 1, direction: 0.0, q: 100.0 }
+  fault_of(Run { header, samples: scans_of(samples), zeros: scans_of(zeros) }, 2, limits)
+}
+
+const gusts = [40.0, 55.0, 30.0, 45.0]
+
+test "a tap works if it fluctuates enough, whatever its mean" {
+  expect judge(gusts) is none
+  expect judge([1.0, -1.0, -1.0, 1.0]) is none
+  expect judge([0.99, -0.99, -0.99, 0.99]) == :flat
+}
+
+test "a stuck sensor is flat, even if it drifts or leaks" (level: i16, slope: i8, extra: u8) {
+  readings = List.filled_by(3 + Int(extra), at => F64(level) / 7.0 + F64(slope) * F64(at) / 3.0)
+  expect judge(readings) == :flat
+}
+
+test "a tube that's blocked for part of a run is flat" {
+  expect judge([40.0, 55.0, 30.0, 45.0, 45.0, 45.0, 45.0, 45.0, 45.0]) == :flat
+  expect judge([40.0, 40.0, 40.0, 40.0, 40.0, 55.0, 30.0, 45.0]) == :flat
+}
+
+test "the few samples left over after a stretch aren't judged alone" {
+  expect judge([40.0, 55.0, 30.0, 45.0, 45.0, 45.0, 45.0]) is none
+}
+
+test "one lost reading, in a sample or a zero, kills the tap" {
+  expect judge([40.0, 55.0, 30.0, F64.nan()]) == :out_of_range
+  expect judge(gusts, zeros: [0.0, F64.nan()]) == :out_of_range
+}
+
+test "a zero that jumps isn't taken for drift" {
+  expect judge(gusts, zeros: [100.0, 120.0]) is none
+  expect judge(gusts, zeros: [0.0, 0.0, each(20.5, -20.5)]) == :zero_jumped
+}
