@@ -1,0 +1,155 @@
+// Covers for dead taps. A dead tap's patch of wall stays where it is, on its own floor, and is
+// divided among its neighbors, each of which lends its pressure to one piece.
+import ./taps { Position, SquareMeters, Tap }
+
+// A piece of a tap's area, and the tap whose pressure acts on it, by its position in the table.
+pub data Share { source: Size, area: SquareMeters }
+
+// Every tap on the face of this one is dead.
+pub data DeadFace { tap: Size }
+
+spec fn square(n: Int) -> Int { n * n }
+
+spec fn distance_squared(a: Position, b: Position) -> Int {
+  opaque
+  square(a.x.units - b.x.units) + square(a.y.units - b.y.units) + square(a.z.units - b.z.units)
+}
+
+fn squared_gap(taps: [Tap], from: Size, to: Size) -> Int {
+  require from < taps.size, to < taps.size
+  claim result == distance_squared(taps[from].position, taps[to].position)
+  claim 0 <= result <= 480_000_000_000_000_000
+
+  dx = taps[from].position.x.units - taps[to].position.x.units
+  dy = taps[from].position.y.units - taps[to].position.y.units
+  dz = taps[from].position.z.units - taps[to].position.z.units
+  dx * dx + dy * dy + dz * dz
+}
+
+spec fn can_cover(taps: [Tap], working: [Bool], dead: Int, other: Int) -> Bool {
+  0 <= other < taps.size and working[other] and taps[other].face == taps[dead].face
+}
+
+// A neighbor is a working tap on the same face that's at most 1.5 times as far away as any other.
+spec fn is_neighbor(taps: [Tap], working: [Bool], dead: Int, source: Int) -> Bool {
+  can_cover(taps, working, dead, source) and every other in 0..taps.size {
+    if can_cover(taps, working, dead, other) {
+      4 * distance_squared(taps[dead].position, taps[source].position)
+        <= 9 * distance_squared(taps[dead].position, taps[other].position)
+    }
+  }
+}
+
+fn neighbors_of(taps: [Tap], working: [Bool], dead: Size) -> List<Size> {
+  require working.size == taps.size, dead < taps.size
+  claim every source in result { is_neighbor(taps, working, dead, source) }
+  claim result.is_empty()
+    == every other in 0..taps.size { not can_cover(taps, working, dead, other) }
+
+  var candidates = List<Size>()
+  for other, tap in taps {
+    invariant every candidate in candidates { can_cover(taps, working, dead, candidate) }
+    invariant every seen in 0..other {
+      if can_cover(taps, working, dead, seen) { candidates.has(seen) }
+    }
+
+    if working[other] and tap.face == taps[dead].face { candidates.push(other) }
+  }
+
+  nearest = candidates.min_by(other => squared_gap(taps, dead, other)) else return []
+  candidates.filter(
+    other => 4 * squared_gap(taps, dead, other) <= 9 * squared_gap(taps, dead, nearest)
+  )
+}
+
+// Weights go by inverse distance, which between two neighbors is a straight-line interpolation.
+// Taps at the very same position count as one unit apart.
+fn weight_at(squared: Int) -> Int {
+  require squared >= 0
+  claim result >= 1
+
+  1_000_000_000_000_000 / max(squared.isqrt(), 1)
+}
+
+fn shares_of(taps: [Tap], working: [Bool], tap: Size) -> List<Share> {
+  require working.size == taps.size, tap < taps.size
+  claim fails == every other in 0..taps.size { not can_cover(taps, working, tap, other) }
+  claim if succeeds { is_shared_out(taps, working, tap, result) }
+  claim every face: Text {
+    if succeeds {
+      units_held(taps, working, face, result) == units_on(face, taps[tap])
+    }
+  }
+
+  if working[tap] { return [Share { source: tap, area: taps[tap].area }] }
+
+  neighbors = neighbors_of(taps, working, tap)
+  if neighbors.is_empty() { fail DeadFace { tap } }
+
+  weights = neighbors.map(neighbor => weight_at(squared_gap(taps, tap, neighbor)))
+  areas = taps[tap].area.split_by_weights(weights) else panic("every weight is positive")
+  List.filled_by(neighbors.size, i => Share { source: neighbors[i], area: areas[i] })
+}
+
+spec fn units_in(shares: [Share]) -> Int { shares.sum(share => share.area.units) }
+
+// A working tap keeps its area. A dead one's goes, all of it, to its neighbors and nowhere else.
+spec fn is_shared_out(taps: [Tap], working: [Bool], tap: Int, shares: [Share]) -> Bool {
+  units_in(shares) == taps[tap].area.units and every share in shares {
+    share.area >= 0
+      and if working[tap] {
+        share.source == tap
+      } else {
+        is_neighbor(taps, working, tap, share.source)
+      }
+  }
+}
+
+// The part of these shares that's held by the working taps of one face.
+spec fn units_held(taps: [Tap], working: [Bool], face: Text, shares: [Share]) -> Int {
+  shares.sum(share => {
+    is_held = share.source < taps.size
+      and share.source < working.size
+      and working[share.source]
+      and taps[share.source].face == face
+    if is_held { share.area.units } else { 0 }
+  })
+}
+
+spec fn units_on(face: Text, tap: Tap) -> Int {
+  if tap.face == face { tap.area.units } else { 0 }
+}
+
+// Returns, for each tap, how its area is divided. `working` says which taps aren't dead.
+pub fn share_areas(taps: [Tap], working: [Bool]) -> List<List<Share>> {
+  require working.size == taps.size
+  claim if succeeds {
+    result.size == taps.size
+      and every tap in 0..taps.size { is_shared_out(taps, working, tap, result[tap]) }
+  }
+
+  // Between them, a face's working taps hold exactly the area that the table gives that face.
+  claim every face: Text {
+    if succeeds {
+      result.sum(pieces => units_held(taps, working, face, pieces))
+        == taps.sum(tap => units_on(face, tap))
+    }
+  }
+
+  // It only gives up if some face has no working tap.
+  claim succeeds == every tap in 0..taps.size {
+    any other in 0..taps.size { can_cover(taps, working, tap, other) }
+  }
+
+  var shares = List<List<Share>>()
+  for tap in 0..taps.size {
+    invariant every face: Text {
+      shares.sum(pieces => units_held(taps, working, face, pieces))
+        == taps[..tap].sum(each => units_on(face, each))
+    }
+
+    shares.push(shares_of(taps, working, tap))
+  }
+
+  shares
+}

@@ -1,0 +1,64 @@
+import ./taps { Area, Coordinate }
+import ./tubing { Tube }
+
+fn tap_at(face: Str, x: Coordinate, z: Coordinate, area: Area = 1) -> Tap {
+  position = Position { x, y: 0, z }
+  Tap { name: "t", face, floor: 1, position, facing: 0.0, area, tube: Tube { first_sensor: none } }
+}
+
+fn share(source: Size, area: SquareMeters) -> Share { Share { source, area } }
+
+test "the nearer neighbor gets more, and a tap beyond 1.5 times the nearest gets nothing" {
+  wall = [tap_at("n", 0, 0), tap_at("n", -2, 0), tap_at("n", 0, 3), tap_at("n", 3.00001, 0)]
+  expect share_areas(wall, [false, true, true, true])
+    == [[share(1, 0.6), share(2, 0.4)], [share(1, 1)], [share(2, 1)], [share(3, 1)]]
+}
+
+test "a dead neighbor, and a closer tap around the corner, are passed over" {
+  wall = [tap_at("n", 0, 0), tap_at("e", 0.1, 0), tap_at("n", 1, 0), tap_at("n", 9, 0)]
+  expect share_areas(wall, [false, true, false, true])[0] == [share(3, 1)]
+}
+
+test "an area that doesn't divide evenly still adds up" {
+  wall = [tap_at("n", 0, 0), tap_at("n", 1, 0), tap_at("n", -1, 0), tap_at("n", 0, 1)]
+  expect share_areas(wall, [false, true, true, true])[0]
+    == [share(1, 0.333333334), share(2, 0.333333333), share(3, 0.333333333)]
+}
+
+test "taps in one place, or as far apart as can be, can cover for each other" {
+  expect share_areas([tap_at("n", 5, 5), tap_at("n", 5, 5)], [false, true])[0] == [share(1, 1)]
+  expect share_areas([tap_at("n", -2000, -2000), tap_at("n", 2000, 2000)], [false, true])[0]
+    == [share(1, 1)]
+}
+
+test "a face with no working tap can't be covered" {
+  expect share_areas([tap_at("n", 0, 0), tap_at("e", 1, 0)], [true, false]) fails DeadFace {
+    tap: 1,
+  }
+}
+
+type Face = north | east
+data Spot { face: Face, x: i8, z: i8, area: u32, works: Bool }
+
+test "each face's working taps end up with exactly its area" (spots: List<Spot>) {
+  wall = spots.map(spot => {
+    tap_at(
+      spot.face.name,
+      Coordinate(spot.x),
+      Coordinate(spot.z),
+      SquareMeters.units(Int(spot.area) + 1),
+    )
+  })
+
+  shares = share_areas(wall, spots.map(spot => spot.works)) catch dead {
+    expect not spots.any(spot => spot.face == spots[dead.tap].face and spot.works)
+    return
+  }
+
+  for face in Face.all {
+    held = shares.join([])
+      .filter(piece => spots[piece.source].face == face and spots[piece.source].works)
+    expect held.sum(piece => piece.area)
+      == wall.filter(tap => tap.face == face.name).sum(tap => tap.area)
+  }
+}
