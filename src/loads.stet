@@ -6,7 +6,7 @@ import ./tubing { Sensor }
 
 // Newtons, or newton meters. Peaks are chosen among these rounded values, so that each one can be
 // found in the printed record.
-type Micros = Decimal(6)
+pub type Micros = Decimal(6)
 pub type Amount = Micros where -1_000_000_000_000 <= it <= 1_000_000_000_000
 
 // What acts on one floor at one instant. `force` is the size of (fx, fy), and `mz` is the twist
