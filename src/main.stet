@@ -1,24 +1,117 @@
 // The command. It's the only module that touches files.
 import cli
+import error
+import file_trees { TreeWriter }
 import io
 import system
+import ./health { Limits, Stretch }
+import ./log { LogError, Parser }
+import ./report
+import ./study { NoSuchSensor, Study }
 import ./taps
+
+type Positive = F64 where it > 0.0 and it.is_finite(), "must be a number above 0"
 
 // Turns a wind tunnel's pressure log into floor-by-floor loads.
 data Options {
-  table: cli.File,  // the tap table, as CSV
+  table: cli.File,              // the tap table, as CSV
+  log: cli.FileOrDash,          // the log, or - for standard input
+  out: cli.File,                // a new folder for the results
+  q: Positive?,                 // scale loads to this dynamic pressure, in place of the first run's
+  flat_below: Positive = 0.01,  // a tap is dead if it fluctuates by less than this part of Q
+  stretch: Stretch = 500,       // look for flat taps in stretches of this many samples
+  max_drift: Positive = 0.2,    // a tap is dead if its zero moves by more than this part of Q
 }
 
-Options is cli.Cli { table as "TAPS" }
+Options is cli.Cli {
+  table as "TAPS",
+  log as "LOG",
+  out as "OUT",
+  q as "--q PASCALS",
+  flat_below as "--flat-below PART",
+  stretch as "--stretch SAMPLES",
+  max_drift as "--max-drift PART"
+}
+
+type NothingToReport {}
+
+fn save_finished_runs(edit study: Study, edit folder: TreeWriter, log_has_ended: Bool) {
+  while study.reduce_next(log_has_ended) is some(reduced) {
+    for record in reduced.records {
+      name = "floor-{record.floor}/run-{reduced.header.run}.csv"
+      folder.add_file(name, add => add(report.record_csv(record.loads)))
+    }
+  }
+}
+
+fn reduce_log(edit study: Study, edit input: io.Reader, edit folder: TreeWriter) {
+  var parser = Parser.new(), row_start = 0
+  while input.read_line() is some(row) {
+    has_no_ending = input.position() - row_start == row.size
+    row_start = input.position()
+    entry = parser.add_row(row, is_cut_off: has_no_ending) else continue
+    study.add(entry)
+    save_finished_runs(edit study, edit folder, log_has_ended: false)
+  }
+
+  if parser.end_record() is some(entry) { study.add(entry) }
+  save_finished_runs(edit study, edit folder, log_has_ended: true)
+  if study.peaks.is_empty() { fail NothingToReport {} }
+}
+
+// The folder appears whole or not at all, and never replaces earlier results.
+fn save_results(edit study: Study, options: Options) {
+  var input = io.reader_or_stdin(options.log.path())
+  tree = system.TreeOptions {
+    max_total_bytes: Size.largest(),
+    max_entries: Size.largest(),
+    mode: 0o666,
+    allow_empty_target: true,
+  }
+
+  file_trees.save_tree_with(options.out.path(), tree, (edit folder) => {
+    reduce_log(edit study, edit input, edit folder)
+  })
+}
 
 fn complain(exit_code: u8, message: Str) -> u8 {
   io.report(exit_code, "tap-reducer: {system.unquoted_line(message)}")
+}
+
+// Prints the notices, and returns the exit code that they call for.
+fn print_notices(study: Study) -> u8 {
+  for notice in study.notices { _ = complain(1, notice) }
+  if study.notices.is_empty() { 0 } else { 1 }
 }
 
 fn main() -> u8 {
   options = cli.read<Options>("tap-reducer") catch e { return cli.report(e) }
   text = io.read_text(options.table.path()) catch e { return complain(2, e.unquoted()) }
   model = taps.read_table(text) catch e { return complain(2, "tap table: {e.message}") }
-  Console.print("{model.size} taps on {taps.floors(model).size} floors")
-  0
+
+  limits = Limits {
+    flat_below: options.flat_below,
+    max_drift: options.max_drift,
+    stretch: options.stretch,
+  }
+
+  var study = Study.new(model, limits, options.q)
+  save_results(edit study, options) catch failure {
+    _ = print_notices(study)
+    return match failure {
+      io.Error(e) => complain(2, e.unquoted())
+      LogError(e) => complain(2, "line {e.line}: {e.message}")
+      NoSuchSensor(e) =>
+        complain(2, "tap {e.tap} is on sensor {e.sensor}, but the log has only {e.sensor_count}")
+      NothingToReport(_) => complain(2, "the log has no run that could be reduced")
+      error.Error(e) => complain(3, "the results weren't saved in {options.out}: {e}")
+    }
+  }
+
+  exit_code = print_notices(study)
+  io.with_stdout(add => add(report.summary(study))) catch e {
+    return complain(3, "the results were saved, but the summary was lost: {e.unquoted()}")
+  }
+
+  exit_code
 }

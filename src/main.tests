@@ -1,12 +1,121 @@
 // These tests run the real main on a simulated machine.
-import server/scenarios { CommandResult, run_command }
+import server/scenarios { CommandResult, check_all_or_nothing, read_file, run_command, write_file }
 
-const tap_table = "tap,face,floor,x,y,z,facing,area,sensor,changes\nW1,west,1,-1,0,1,180,2,1,\n"
+const example_taps: Str = embed "../example/taps.csv"
+const example_log: Str = embed "../example/tunnel.log"
 
-test "the table is read, or refused with exit code 2" with scenarios {
-  scenarios.run(main, autostart: false, files: [("taps.csv", tap_table)], () => {
-    expect run_command("taps.csv") == CommandResult { stdout: "1 taps on 1 floors\n" }
-    expect run_command("x")
-      == CommandResult { exit_code: 2, stderr: "tap-reducer: x: no such file or folder\n" }
+const example_summary = """
+  Worst direction for each floor, in N and N m, at a dynamic pressure of 100 Pa
+  floor  direction  run     force         fx         fy         mz
+      1         90    2  3.577709  -3.200000   1.600000   0.080000
+      2          0    1  3.794733   3.600000  -1.200000  -0.060000
+
+  """
+
+fn with_example(scene: fn()) {
+  scenarios.run(
+    main,
+    autostart: false,
+    files: [("taps", example_taps), ("log", example_log)],
+    scene,
+  )
+}
+
+fn reduce_text(text: Str, options: Str = "") -> CommandResult {
+  run_command("{options} taps - out", input: text)
+}
+
+fn refused(message: Str) -> CommandResult {
+  CommandResult { exit_code: 2, stderr: "tap-reducer: {message}\n" }
+}
+
+test "the example gives each floor's records and worst direction" with scenarios {
+  with_example(() => {
+    expect run_command("taps log out") == CommandResult { stdout: example_summary }
+    expect read_file("out/floor-2/run-2.csv") == """
+      time,force,fx,fy,mz
+      5.000000,2.000000,-1.600000,1.200000,0.060000
+      6.000000,1.788854,-0.800000,1.600000,0.080000
+      7.000000,2.236068,-2.000000,1.000000,0.050000
+
+      """
   })
+}
+
+test "a log from Windows gives the same" with scenarios {
+  with_example(() => {
+    text = "\u{feff}{example_log.replace("\n", "\r\n")}"
+    expect reduce_text(text) == CommandResult { stdout: example_summary }
+  })
+}
+
+test "none of a short or long sample's values reach the results" with scenarios {
+  (rest, count) = each(("400", 3), ("400 400 400", 5))
+  with_example(() => {
+    text = example_log.replace("SAMPLE 2 ", "SAMPLE 1.5 400 400\n {rest}\nSAMPLE 2 ")
+    stderr = "tap-reducer: line 9: sample rejected: it has {count} values, not 4\n"
+    expect reduce_text(text) == CommandResult { exit_code: 1, stdout: example_summary, stderr }
+  })
+}
+
+test "a run with a dead face is left out, and the others are still reduced" with scenarios {
+  with_example(() => {
+    result = reduce_text(example_log.replace("SAMPLE 6 -74  86", "SAMPLE 6 -74 NaN"))
+    expect result.exit_code == 1
+    expect result.stderr
+      == "tap-reducer: run 2 (direction 90) left out: every tap on face south is dead\n"
+    expect read_file("out/floor-1/run-1.csv") is not none
+    expect read_file("out/floor-1/run-2.csv") is none
+  })
+}
+
+test "a log that was cut off in its last zero says what that cost" with scenarios {
+  with_example(() => {
+    result = reduce_text(example_log.trim_end())
+    expect result.exit_code == 1
+    expect result.stderr == """
+      tap-reducer: line 22: zero rejected: the log ends in the middle of a row
+      tap-reducer: run 2 (direction 90) isn't between two zeros, so some of its drift may remain
+
+      """
+  })
+}
+
+test "--q scales the loads" with scenarios {
+  with_example(() => {
+    expect reduce_text(example_log, "--q 400").stdout.contains("14.310835  -12.800000   6.400000")
+  })
+}
+
+test "input that can't be used leaves no results" with scenarios {
+  with_example(() => {
+    expect run_command("x log out") == refused("x: no such file or folder")
+    expect run_command("taps x out") == refused("x: no such file or folder")
+    expect reduce_text("") == refused("the log has no run that could be reduced")
+    expect reduce_text("SENSORS 3 RANGE 9\n")
+      == refused("tap S2 is on sensor 4, but the log has only 3")
+    expect reduce_text("{example_log}RUN 3 DIRECTION 0 Q 1\nRUN 1 DIRECTION 0 Q 1\n")
+      == refused("line 25: run 1 comes after run 3")
+    for option in ["--q 0", "--flat-below NaN", "--stretch 2", "--max-drift -1"] {
+      expect reduce_text(example_log, option).exit_code == 2
+    }
+
+    write_file("taps", "tap,face,floor,x,y,z,facing,area,sensor,changes\n")
+    expect run_command("taps log out") == refused("tap table: the table has no taps")
+    expect read_file("out/floor-1/run-1.csv") is none
+  })
+}
+
+test "earlier results are never replaced" with scenarios {
+  with_example(() => {
+    expect run_command("taps log out").exit_code == 0
+    earlier = read_file("out/floor-1/run-1.csv")
+    stderr = "tap-reducer: the results weren't saved in out: it already exists\n"
+    expect run_command("--q 9 taps log out") == CommandResult { exit_code: 3, stderr }
+    expect read_file("out/floor-1/run-1.csv") == earlier
+  })
+}
+
+test "whatever fails, the results are all there or not there" with scenarios {
+  with_example(() => check_all_or_nothing("taps log out"))
 }

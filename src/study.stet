@@ -1,0 +1,77 @@
+// Follows a whole log: reduces each run as it finishes, and keeps what the summaries need.
+import ./health { Limits }
+import ./log { Entry }
+import ./peaks { Measure, Peak }
+import ./reduce { Reduced }
+import ./runs { Collector }
+import ./scans { Scanner }
+import ./taps { Tap }
+
+// The table names a sensor that the log doesn't have.
+pub data NoSuchSensor { tap: Text, sensor: Int, sensor_count: Int }
+
+pub type Study {
+  pub readonly model: List<Tap>,
+  limits: Limits,
+
+  // The dynamic pressure that all loads are scaled to. If none was chosen, it's the first run's.
+  pub readonly target_q: F64?,
+  collector: Collector,
+  pub readonly peaks: List<Peak> = [],
+
+  // Everything that was left out or couldn't be corrected.
+  pub readonly notices: List<Text> = [],
+}
+
+pub fn Study.new(take model: List<Tap>, limits: Limits, target_q: F64?) -> Study {
+  Study { model, limits, target_q, collector: Collector.new() }
+}
+
+fn check_sensors(model: [Tap], scanner: Scanner) {
+  for tap in model {
+    for piped in [tap.tube.first_sensor] + tap.tube.changes.map(change => change.sensor) {
+      if piped is some(sensor) and sensor > scanner.sensor_count {
+        fail NoSuchSensor { tap: tap.name, sensor, sensor_count: scanner.sensor_count }
+      }
+    }
+  }
+}
+
+pub fn Study.add(edit self, take entry: Entry) {
+  match take entry {
+    :scanner(scanner) => check_sensors(@model, scanner)
+    :header(header) => {
+      @target_q = @target_q else header.q
+      @collector.start_run(header)
+    }
+    :zero(scan) => @collector.add_zero(scan)
+    :sample(scan) => @collector.add_sample(scan)
+    :rejected(notice) => @notices.push(notice)
+  }
+}
+
+// Reduces the next run that has finished, passing over any that have to be left out.
+pub fn Study.reduce_next(edit self, log_has_ended: Bool) -> Reduced? {
+  loop {
+    run = try @collector.take_finished(log_has_ended)
+    title = "run {run.header.run} (direction {run.header.direction})"
+    is_between_zeros = run.is_between_zeros()
+    target_q = @target_q else panic("the first header sets it")
+    reduced = reduce.reduce(@model, run, @limits, target_q) catch left_out {
+      @notices.push("{title} left out: {left_out.reason}")
+      continue
+    }
+
+    if not is_between_zeros {
+      @notices.push("{title} isn't between two zeros, so some of its drift may remain")
+    }
+
+    @peaks.append(reduced.peaks())
+    return reduced
+  }
+}
+
+// Returns each floor's worst peak by this measure, from the lowest floor up.
+pub fn Study.worst(self, measure: Measure) -> List<Peak> {
+  taps.floors(@model).filter_map(floor => peaks.worst_of(@peaks, floor, measure))
+}
