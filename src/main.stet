@@ -56,7 +56,7 @@ fn reduce_log(edit study: Study, edit input: io.Reader, edit folder: TreeWriter)
 
   if parser.end_record() is some(entry) { study.add(entry) }
   save_finished_runs(edit study, edit folder, log_has_ended: true)
-  if study.peaks.is_empty() { fail NothingToReport {} }
+  if study.runs.is_empty() { fail NothingToReport {} }
 }
 
 // The folder appears whole or not at all, and never replaces earlier results.
@@ -71,6 +71,7 @@ fn save_results(edit study: Study, options: Options) {
 
   file_trees.save_tree_with(options.out.path(), tree, (edit folder) => {
     reduce_log(edit study, edit input, edit folder)
+    for (name, text) in report.summary_files(study) { folder.add_file(name, add => add(text)) }
   })
 }
 

@@ -9,6 +9,7 @@ const example_summary = """
   floor  direction  run     force         fx         fy         mz
       1         90    2  3.577709  -3.200000   1.600000   0.080000
       2          0    1  3.794733   3.600000  -1.200000  -0.060000
+  Covered for 1 dead tap: see dead-taps.csv
 
   """
 
@@ -42,6 +43,36 @@ test "the example gives each floor's records and worst direction" with scenarios
   })
 }
 
+test "the example's peaks, runs and dead taps are saved" with scenarios {
+  with_example(() => {
+    expect run_command("taps log out").exit_code == 0
+    expect read_file("out/worst.csv") == """
+      floor,peak,direction,run,time,force,fx,fy,mz
+      1,force,90,2,6.000000,3.577709,-3.200000,1.600000,0.080000
+      1,fx_max,0,1,2.000000,3.104835,3.000000,-0.800000,-0.040000
+      1,fx_min,90,2,6.000000,3.577709,-3.200000,1.600000,0.080000
+      1,fy_max,90,2,6.000000,3.577709,-3.200000,1.600000,0.080000
+      1,fy_min,0,1,2.000000,3.104835,3.000000,-0.800000,-0.040000
+      1,mz_max,90,2,6.000000,3.577709,-3.200000,1.600000,0.080000
+      1,mz_min,0,1,2.000000,3.104835,3.000000,-0.800000,-0.040000
+      2,force,0,1,3.000000,3.794733,3.600000,-1.200000,-0.060000
+      2,fx_max,0,1,3.000000,3.794733,3.600000,-1.200000,-0.060000
+      2,fx_min,90,2,7.000000,2.236068,-2.000000,1.000000,0.050000
+      2,fy_max,90,2,6.000000,1.788854,-0.800000,1.600000,0.080000
+      2,fy_min,0,1,3.000000,3.794733,3.600000,-1.200000,-0.060000
+      2,mz_max,90,2,6.000000,1.788854,-0.800000,1.600000,0.080000
+      2,mz_min,0,1,3.000000,3.794733,3.600000,-1.200000,-0.060000
+
+      """
+    expect read_file("out/peaks.csv")?.lines().size == 1 + 2 * 2 * 7
+    expect read_file("out/runs.csv")
+      == "run,direction,q,scaled_to_q,samples,dead_taps\n1,0,100,100,3,0\n2,90,100,100,3,1\n"
+    expect read_file("out/dead-taps.csv")
+      == "run,tap,face,sensor,fault,covered_by,area\n2,S2,south,4,flat,S1,0.020000000\n"
+    expect read_file("out/notices.txt") == ""
+  })
+}
+
 test "a log from Windows gives the same" with scenarios {
   with_example(() => {
     text = "\u{feff}{example_log.replace("\n", "\r\n")}"
@@ -53,8 +84,12 @@ test "none of a short or long sample's values reach the results" with scenarios 
   (rest, count) = each(("400", 3), ("400 400 400", 5))
   with_example(() => {
     text = example_log.replace("SAMPLE 2 ", "SAMPLE 1.5 400 400\n {rest}\nSAMPLE 2 ")
-    stderr = "tap-reducer: line 9: sample rejected: it has {count} values, not 4\n"
-    expect reduce_text(text) == CommandResult { exit_code: 1, stdout: example_summary, stderr }
+    notice = "line 9: sample rejected: it has {count} values, not 4\n"
+    stdout =
+      "{example_summary}Some of the log was left out or not fully corrected: see notices.txt\n"
+    expect reduce_text(text)
+      == CommandResult { exit_code: 1, stdout, stderr: "tap-reducer: {notice}" }
+    expect read_file("out/notices.txt") == notice
   })
 }
 

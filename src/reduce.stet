@@ -10,14 +10,13 @@ import ./tubing { Sensor }
 
 pub data FloorRecord { floor: Int, loads: List<Load> }
 
+// `tap` is a position in the table.
+pub data DeadTap { tap: Size, sensor: Sensor?, fault: Fault, shares: List<Share> }
+
 pub data Reduced {
   header: Header,
   sample_count: Int,
-
-  // These have an item for each tap.
-  sensors: List<Sensor?>,
-  faults: List<Fault?>,
-  shares: List<List<Share>>,
+  dead_taps: List<DeadTap>,
 
   // From the lowest floor up. Every record has a load for each sample.
   records: List<FloorRecord>,
@@ -57,7 +56,13 @@ pub fn reduce(model: [Tap], take run: Run, limits: Limits, target_q: F64) -> Red
     records.push(FloorRecord { floor: number, loads: record })
   }
 
-  Reduced { header: run.header, sample_count: run.samples.size, sensors, faults, shares, records }
+  var dead_taps = List<DeadTap>()
+  for tap, found in faults {
+    fault = found else continue
+    dead_taps.push(DeadTap { tap, sensor: sensors[tap], fault, shares: shares[tap] })
+  }
+
+  Reduced { header: run.header, sample_count: run.samples.size, dead_taps, records }
 }
 
 // Returns every measure's peak for each floor.

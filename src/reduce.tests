@@ -37,11 +37,13 @@ test "taps follow their tubes, and drift is taken out" {
 
 test "a tap that's off or blocked is covered for" {
   expect forces(run_of(3, gusts, lulls)) == "[[30, 5, 20], [300, 50, 200]]"
-  expect reduced(run_of(3, gusts, lulls)).faults == [none, Fault.off]
+  expect reduced(run_of(3, gusts, lulls)).dead_taps
+    == [DeadTap { tap: 1, sensor: none, fault: :off, shares: [Share { source: 0, area: 10 }] }]
 
   blocked = run_of(2, gusts, [70.0, 70.0, 70.0])
   expect forces(blocked) == "[[10, 40, 10], [100, 400, 100]]"
-  expect reduced(blocked).faults == [Fault.flat, none]
+  expect reduced(blocked).dead_taps
+    == [DeadTap { tap: 0, sensor: 2, fault: :flat, shares: [Share { source: 1, area: 1 }] }]
 }
 
 test "a run in a faster wind is scaled down" {

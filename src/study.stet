@@ -1,14 +1,16 @@
 // Follows a whole log: reduces each run as it finishes, and keeps what the summaries need.
 import ./health { Limits }
-import ./log { Entry }
+import ./log { Entry, Header }
 import ./peaks { Measure, Peak }
-import ./reduce { Reduced }
+import ./reduce { DeadTap, Reduced }
 import ./runs { Collector }
 import ./scans { Scanner }
 import ./taps { Tap }
 
 // The table names a sensor that the log doesn't have.
 pub data NoSuchSensor { tap: Text, sensor: Int, sensor_count: Int }
+
+pub data RunSummary { header: Header, sample_count: Int, dead_taps: List<DeadTap> }
 
 pub type Study {
   pub readonly model: List<Tap>,
@@ -17,6 +19,7 @@ pub type Study {
   // The dynamic pressure that all loads are scaled to. If none was chosen, it's the first run's.
   pub readonly target_q: F64?,
   collector: Collector,
+  pub readonly runs: List<RunSummary> = [],
   pub readonly peaks: List<Peak> = [],
 
   // Everything that was left out or couldn't be corrected.
@@ -65,6 +68,12 @@ pub fn Study.reduce_next(edit self, log_has_ended: Bool) -> Reduced? {
     if not is_between_zeros {
       @notices.push("{title} isn't between two zeros, so some of its drift may remain")
     }
+
+    @runs.push(RunSummary {
+      header: reduced.header,
+      sample_count: reduced.sample_count,
+      dead_taps: reduced.dead_taps,
+    })
 
     @peaks.append(reduced.peaks())
     return reduced
