@@ -65,10 +65,10 @@ fn neighbors_of(taps: [Tap], working: [Bool], dead: Size) -> List<Size> {
 // Weights go by inverse distance, which between two neighbors is a straight-line interpolation.
 // Taps at the very same position count as one unit apart.
 fn weight_at(squared: Int) -> Int {
-  require squared >= 0
   claim result >= 1
 
-  1_000_000_000_000_000 / max(squared.isqrt(), 1)
+  distance = F64(max(squared, 1)).sqrt()
+  (1e18 / distance).to_int(low: 1) else panic("the root of an Int is far below 1e18")
 }
 
 fn shares_of(taps: [Tap], working: [Bool], tap: Size) -> List<Share> {

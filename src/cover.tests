@@ -14,6 +14,17 @@ test "the nearer neighbor gets more, and a tap beyond 1.5 times the nearest gets
     == [[share(1, 0.6), share(2, 0.4)], [share(1, 1)], [share(2, 1)], [share(3, 1)]]
 }
 
+test "weights follow distances that aren't a whole number of units" {
+  wall = [tap_at("n", 0, 0), tap_at("n", 0.01, 0), tap_at("n", 0.01, 0.01)]
+  expect share_areas(wall, [false, true, true])[0] == [share(1, 0.585786438), share(2, 0.414213562)]
+}
+
+test "many taps in one place share alike" {
+  wall = List.filled(21, tap_at("n", 0, 0))
+  shares = share_areas(wall, List.filled_by(21, at => at > 0))[0]
+  expect shares.map(piece => piece.area) == List.filled(20, SquareMeters.units(50_000_000))
+}
+
 test "a dead neighbor, and a closer tap around the corner, are passed over" {
   wall = [tap_at("n", 0, 0), tap_at("e", 0.1, 0), tap_at("n", 1, 0), tap_at("n", 9, 0)]
   expect share_areas(wall, [false, true, false, true])[0] == [share(3, 1)]
