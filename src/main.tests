@@ -1,5 +1,7 @@
 // These tests run the real main on a simulated machine.
-import server/scenarios { CommandResult, check_all_or_nothing, read_file, run_command, write_file }
+import server/scenarios {
+  CommandResult, check_all_or_nothing, check_concurrent, read_file, run_command, write_file,
+}
 
 const example_taps: Str = embed "../example/taps.csv"
 const example_log: Str = embed "../example/tunnel.log"
@@ -149,6 +151,10 @@ test "earlier results are never replaced" with scenarios {
     expect run_command("--q 9 taps log out") == CommandResult { exit_code: 3, stderr }
     expect read_file("out/floor-1/run-1.csv") == earlier
   })
+}
+
+test "two commands with one output folder don't mix their results" with scenarios {
+  with_example(() => check_concurrent("taps log out", "--q 9 taps log out", busy: ["busy"]))
 }
 
 test "whatever fails, the results are all there or not there" with scenarios {

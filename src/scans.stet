@@ -36,6 +36,13 @@ fn Scanner.read_pressure(self, word: [u8]) -> F64? {
 pub fn Scanner.read_scan(self, body: [u8]) -> Scan {
   claim if body.words().list().size - 1 != @sensor_count { fails }
 
+  // No good scan is lost.
+  claim if body.words().list().size - 1 == @sensor_count {
+    succeeds
+      == (read_time(body.words().list()[0]) is not none
+        and every i in 1..=@sensor_count { @read_pressure(body.words().list()[i]) is not none })
+  }
+
   // Each sensor gets the value that was written in its own place.
   claim if succeeds {
     result.pressures.size == @sensor_count and every i, pressure in result.pressures {

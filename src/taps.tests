@@ -19,6 +19,12 @@ test "floors are listed once each, from the lowest up" {
     == [2, 10]
 }
 
+test "a misspelled changes column isn't taken for no changes" {
+  expect read_table("{header.replace("changes", "change")}a,n,1,0,0,0,0,1,1,2:3") fails TableError {
+    ..,
+  }
+}
+
 test refusal {
   ""                                       => "the table has no taps"
   "a,n,1,0,0,0,0,1,1,\na,s,1,0,0,0,0,1,2," => "tap a: it's listed twice"
