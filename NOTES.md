@@ -22,3 +22,24 @@ SPEC.md is a short brief, so these were decided without the owner.
 5. Each tap is read from the sensor that it was piped to during that run.
 6. A sensor's drift never shows up as load.
 7. Nothing is left out of the results without my being told.
+
+## Other rules
+- Run numbers start from 1 or more, and have to rise. They may skip, so a RUN row that's lost without
+  a trace can't be noticed. Two runs may have the same direction, and both count.
+- A direction is only a label. Loads are always along the table's axes.
+- Times are rounded to a microsecond, start from 0 or more, and have to rise. If one doesn't, the
+  log is refused, since either of the two could be the wrong one.
+- A log is also refused for a bad SENSORS or RUN row, a sample before the first RUN, or a rejected
+  record that seems to have swallowed a RUN row.
+- A zero or a sample with a value that isn't a number is rejected whole.
+- A last row with no line ending may have lost digits, so its record is rejected.
+- Each ZERO stands alone. Several in a row aren't averaged, and a sample uses the nearest on each side.
+- A sample with a zero on only one side uses that zero as it is, and its run gets a notice.
+- A run is left out, with a notice, if it has fewer than 3 samples, the log has no zero, a whole face
+  is dead, or a load is beyond 10^12. If no run is left, nothing is saved.
+- A table is refused if it ever puts two taps on one sensor, or names a sensor that the log lacks.
+- A sensor that no tap is piped to is ignored, though it still needs a value in every record.
+- Positions are rounded to 0.01 mm, and must be within 2,000 m of the origin along each axis. Areas
+  are never rounded. Every tap is on a vertical wall, so there are no roof loads.
+- Face names have to match exactly, so `North` and `north` are two faces.
+- Loads are rounded to six places, and a tie for a peak or the worst direction goes to the earliest.
