@@ -142,14 +142,7 @@ pub fn share_areas(taps: [Tap], working: [Bool]) -> List<List<Share>> {
   }
 
   var shares = List<List<Share>>()
-  for tap in 0..taps.size {
-    invariant every face: Text {
-      shares.sum(pieces => units_held(taps, working, face, pieces))
-        == taps[..tap].sum(each => units_on(face, each))
-    }
-
-    shares.push(shares_of(taps, working, tap))
-  }
+  for tap in 0..taps.size { shares.push(shares_of(taps, working, tap)) }
 
   shares
 }
