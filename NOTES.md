@@ -20,7 +20,7 @@ SPEC.md is a short brief, so these were decided without the owner.
    one.
 4. A sample with the wrong number of values is rejected whole, and doesn't shift the next one.
 5. Each tap is read from the sensor that it was piped to during that run.
-6. A sensor's drift never shows up as load.
+6. The drift that a sensor's zeros show is never counted as load.
 7. Nothing is left out of the results without my being told.
 
 ## Other rules
