@@ -124,6 +124,70 @@ test "--q scales the loads" with scenarios {
   })
 }
 
+const two_taps = """
+  tap,face,floor,x,y,z,facing,area,sensor,changes
+  A,west,1,-1,0,1,180,1,1,
+  B,west,1,-1,0,2,180,1,2,
+  """
+
+// Reduces one run at 100 Pa, in which tap B has these readings, and its zero moves by `jump`.
+fn fault_of_b(readings: [F64], jump: F64 = 0.0, options: Str = "") -> Text {
+  var text = "SENSORS 2 RANGE 500\nZERO 0 0 0\nRUN 1 DIRECTION 0 Q 100\n"
+  for at, reading in readings { text += "SAMPLE {at + 1} {at % 2 * 90} {reading}\n" }
+  text += "ZERO {readings.size + 1} 0 {jump}\n"
+
+  write_file("taps", two_taps)
+  expect reduce_text(text, options).exit_code == 0
+  row = read_file("out/dead-taps.csv")?.lines().get(1) else return "working"
+  row.split(',').get(4) else panic("the fifth column is the fault")
+}
+
+// Readings with this RMS about their best straight line.
+fn gusts(rms: F64) -> List<F64> { [rms, -rms, -rms, rms] }
+
+test "a tap is flat below 1% of Q, or below --flat-below" with scenarios {
+  (options, rms, fault) = each(
+    ("", 1.01, "working"),
+    ("", 0.99, "flat"),
+    ("--flat-below 0.05", 5.01, "working"),
+    ("--flat-below 0.05", 4.99, "flat"),
+  )
+
+  with_example(() => { expect fault_of_b(gusts(rms), options: options) == fault })
+}
+
+test "a zero may move by 20% of Q, or by --max-drift" with scenarios {
+  (options, jump, fault) = each(
+    ("", 19.99, "working"),
+    ("", 20.01, "zero_jumped"),
+    ("--max-drift 0.5", -49.99, "working"),
+    ("--max-drift 0.5", -50.01, "zero_jumped"),
+  )
+
+  with_example(() => { expect fault_of_b(gusts(30.0), jump, options) == fault })
+}
+
+test "a run is judged in parts of at least 500 samples, or of --stretch" with scenarios {
+  (options, size, fault) = each(
+    ("", 999, "working"),
+    ("", 1000, "flat"),
+    ("--stretch 5", 9, "working"),
+    ("--stretch 5", 10, "flat"),
+  )
+
+  // The tube blocks after four samples, which only shows if the run has a second part.
+  readings = gusts(90.0) + List.filled(size - 4, 0.0)
+  with_example(() => { expect fault_of_b(readings, options: options) == fault })
+}
+
+test "a tubing change to a sensor that the log lacks is refused" with scenarios {
+  changes = each("2:5", "9:5", "2:5 3:4", "2:off 3:5")
+  with_example(() => {
+    write_file("taps", example_taps.replace("0.02,4,", "0.02,4,{changes}"))
+    expect run_command("taps log out") == refused("tap S2 is on sensor 5, but the log has only 4")
+  })
+}
+
 test "input that can't be used leaves no results" with scenarios {
   with_example(() => {
     expect run_command("x log out") == refused("x: no such file or folder")
