@@ -27,6 +27,9 @@ pub data LeftOut { reason: Text }
 
 // Loads are scaled to what they'd be at the dynamic pressure `target_q`.
 pub fn reduce(model: [Tap], take run: Run, limits: Limits, target_q: F64) -> Reduced {
+  proved require taps.never_clash(model)
+  claim tubing.wiring never failed
+
   if run.samples.size < health.fewest_samples {
     fail LeftOut { reason: "it has fewer than {health.fewest_samples} samples" }
   }

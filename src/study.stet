@@ -25,8 +25,11 @@ pub type Study {
   // Everything that was left out or couldn't be corrected.
   pub readonly notices: List<Text> = [],
 }
+  claim taps.never_clash(@model)
 
 pub fn Study.new(take model: List<Tap>, limits: Limits, target_q: F64?) -> Study {
+  proved require taps.never_clash(model)
+
   Study { model, limits, target_q, collector: Collector.new() }
 }
 

@@ -58,8 +58,12 @@ fn Row.to_tap(self) -> Tap {
   Tap { name: @tap, face: @face, floor: @floor, position, facing: @facing, area: @area, tube }
 }
 
+pub spec fn never_clash(taps: [Tap]) -> Bool { tubing.never_clash(taps.map(tap => tap.tube)) }
+
 // Reads the tap table, which is CSV with a header row.
 pub fn read_table(text: Str) -> List<Tap> {
+  claim if succeeds { not result.is_empty() and never_clash(result) }
+
   rows = csv.decode<Row>(text, ',', csv.RecordOptions { trim_cells: true }) catch e {
     fail TableError { message: "{e}" }
   }
@@ -82,4 +86,13 @@ pub fn read_table(text: Str) -> List<Tap> {
 }
 
 // Returns the floors that have taps, from the lowest up.
-pub fn floors(taps: [Tap]) -> List<Int> { Set.of(taps.map(tap => tap.floor)).keys().sorted() }
+pub fn floors(taps: [Tap]) -> List<Int> {
+  claim every tap in taps { result.has(tap.floor) }
+  claim every floor in result {
+    any tap in taps { tap.floor == floor }
+  }
+
+  claim every i in 1..result.size { result[i - 1] < result[i] }
+
+  Set.of(taps.map(tap => tap.floor)).keys().sorted()
+}

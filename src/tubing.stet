@@ -58,8 +58,22 @@ pub fn Tube.sensor_in(self, run: Int) -> Sensor? {
   latest.sensor
 }
 
+spec fn are_apart_in(tubes: [Tube], run: RunNumber) -> Bool {
+  every i in 0..tubes.size {
+    every j in 0..i {
+      tubes[i].sensor_in(run) is none or tubes[i].sensor_in(run) != tubes[j].sensor_in(run)
+    }
+  }
+}
+
+// No two tubes share a sensor in any run, whether or not a change names that run.
+pub spec fn never_clash(tubes: [Tube]) -> Bool {
+  every run: RunNumber { are_apart_in(tubes, run) }
+}
+
 // Returns each tube's sensor during a run.
-pub fn wiring(tubes: [Tube], run: Int) -> List<Sensor?> {
+pub fn wiring(tubes: [Tube], run: RunNumber) -> List<Sensor?> {
+  claim succeeds == are_apart_in(tubes, run)
   claim if succeeds {
     result.size == tubes.size and every i, tube in tubes { result[i] == tube.sensor_in(run) }
   }
@@ -83,7 +97,44 @@ pub fn wiring(tubes: [Tube], run: Int) -> List<Sensor?> {
 
 // Fails if two tubes ever share a sensor, as when only half of a swap was written down.
 pub fn check_for_clashes(tubes: [Tube]) {
+  claim succeeds == never_clash(tubes)
+
   runs = Set.of(tubes.flat_map(tube => tube.changes.map(change => change.from_run)))
   _ = wiring(tubes, 1)
   for run in runs.keys().sorted() { _ = wiring(tubes, run) }
+
+  prove every run: RunNumber {
+    if has_change_in(tubes, run) { runs.has(run) }
+  }
+
+  prove every run: RunNumber {
+    if runs.has(run) { are_apart_in(tubes, run) }
+  }
+
+  prove every run: RunNumber { are_apart_in(tubes, run) } by { stay_apart(tubes, run) }
+}
+
+spec fn has_change_in(tubes: [Tube], run: Int) -> Bool {
+  any tube in tubes {
+    any change in tube.changes { change.from_run == run }
+  }
+}
+
+// A run with no change is piped as the one before it was, so it can't have the first clash.
+proof fn stay_apart(tubes: [Tube], run: RunNumber) {
+  require are_apart_in(tubes, 1)
+  require every other: RunNumber {
+    if has_change_in(tubes, other) { are_apart_in(tubes, other) }
+  }
+
+  decreases run
+  claim are_apart_in(tubes, run)
+
+  if run > 1 and not has_change_in(tubes, run) {
+    stay_apart(tubes, run - 1)
+    prove every tube in tubes { tube.sensor_in(run) == tube.sensor_in(run - 1) } by {
+      prove tube.changes.filter(change => change.from_run <= run)
+        == tube.changes.filter(change => change.from_run <= run - 1)
+    }
+  }
 }
