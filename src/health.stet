@@ -40,13 +40,31 @@ fn fluctuation(samples: [Scan], column: Int) -> F64 {
   ((pressure_squares - products * products / time_squares).abs() / count).sqrt()
 }
 
+fn one_sensor(scans: [Scan], column: Int) -> List<Scan> {
+  scans.map(scan => Scan { time: scan.time, pressures: [scan.pressures[column]] })
+}
+
+fn is_flat(samples: [Scan], zeros: [Scan], column: Int, least_rms: F64) -> Bool {
+  if fluctuation(samples, column) < least_rms { return true }
+
+  // Drift bends at a zero that's among the samples, so no one line takes it out.
+  around = runs.zeros_around(samples, zeros)
+  if not around.any(zero => samples[0].time < zero.time < samples[samples.size - 1].time) {
+    return false
+  }
+
+  var corrected = one_sensor(samples, column)
+  runs.remove_drift(edit corrected, one_sensor(around, column))
+  fluctuation(corrected, 0) < least_rms
+}
+
 // The run is judged in equal parts, so that a tube that blocks partway through is caught too.
 fn has_flat_stretch(run: Run, column: Int, limits: Limits) -> Bool {
   size = run.samples.size
   parts = max(size / limits.stretch, 1)
   for part in 0..parts {
     samples = run.samples[part * size / parts..(part + 1) * size / parts]
-    if fluctuation(samples, column) < limits.flat_below * run.header.q { return true }
+    if is_flat(samples, run.zeros, column, limits.flat_below * run.header.q) { return true }
   }
 
   false

@@ -32,6 +32,24 @@ test "a tube that's blocked for part of a run is flat" {
   expect judge([40.0, 40.0, 40.0, 40.0, 40.0, 55.0, 30.0, 45.0]) == :flat
 }
 
+// The sensor's zero rises by 16 Pa up to a zero in the middle of the run, and then falls back.
+fn judge_around_a_zero(samples: [F64; 4]) -> Fault? {
+  scans = scans_of([0.0, samples[0], samples[1], 0.0, 16.0, 0.0, samples[2], samples[3], 0.0])
+  run = Run {
+    header: Header { run: 1, direction: 0.0, q: 100.0 },
+    samples: [scans[1], scans[2], scans[6], scans[7]],
+    zeros: [scans[0], scans[4], scans[8]],
+  }
+
+  fault_of(run, 2, limits)
+}
+
+test "drift that bends at a zero during the run doesn't pass for wind" {
+  expect judge_around_a_zero([29.0, 33.0, 33.0, 29.0]) == :flat  // It traps 25 Pa, and drifts.
+  expect judge_around_a_zero([25.0, 25.0, 25.0, 25.0]) == :flat  // It's stuck, unlike its zeros.
+  expect judge_around_a_zero([40.0, 55.0, 30.0, 45.0]) is none
+}
+
 test "the few samples left over after a stretch aren't judged alone" {
   expect judge([40.0, 55.0, 30.0, 45.0, 45.0, 45.0, 45.0]) is none
 }

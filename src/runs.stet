@@ -30,7 +30,7 @@ pub fn Collector.take_finished(edit self, log_has_ended: Bool) -> Run? {
   }
 
   var run = @waiting.remove(0)
-  run.zeros = zeros_around(run.samples, @zeros)
+  run.zeros = copy zeros_around(run.samples, @zeros)
   run
 }
 
@@ -45,12 +45,13 @@ fn count_before(zeros: [Scan], time: Time) -> Int {
   zeros.partition_point(zero => zero.time < time)
 }
 
-fn zeros_around(samples: [Scan], zeros: [Scan]) -> List<Scan> {
-  first = samples.first() else return []
+// Returns the zeros from the last one before these samples to the first one after them.
+pub fn zeros_around(samples: [Scan], zeros: [Scan]) -> [Scan] {
+  first = samples.first() else return zeros[..0]
   last = samples[samples.size - 1]
   from = max(count_before(zeros, first.time) - 1, 0)
   upto = min(count_before(zeros, last.time) + 1, zeros.size)
-  copy zeros[from..upto]
+  zeros[from..upto]
 }
 
 // Whether every sample has a zero on both sides, so that its drift is known.
