@@ -1,4 +1,6 @@
 // Gathers the log's scans into runs, and takes the sensors' drift out of them.
+part proofs/drift
+
 import ./log { Header }
 import ./scans { Scan, Time }
 
@@ -61,18 +63,79 @@ pub fn Run.is_between_zeros(self) -> Bool {
   zero.time < sample.time and not ends_after(@samples, @zeros)
 }
 
-// Subtracts what each sensor would have read with no wind. That's on the straight line between the
-// zeros before and after the sample, or is the nearest zero if there's one on only one side.
+spec fn zero_before(zeros: [Scan], time: Time) -> Scan? {
+  zeros.last_where(zero => zero.time < time)
+}
+
+spec fn zero_after(zeros: [Scan], time: Time) -> Scan? {
+  zeros.first_where(zero => zero.time >= time)
+}
+
+spec fn reading(scan: Scan, column: Int) -> F64 { scan.pressures.get(column) else F64.nan() }
+
+spec fn on_line(before: Scan, after: Scan, time: Time, column: Int) -> F64 {
+  span = F64(after.time.units - before.time.units)
+  progress = if span == 0.0 { 0.0 } else { F64(time.units - before.time.units) / span }
+  reading(before, column) + (reading(after, column) - reading(before, column)) * progress
+}
+
+// What a sensor would have read with no wind. That's on the straight line between the zeros before
+// and after this time, or is the nearest zero if there's one on only one side.
+spec fn drift_at(zeros: [Scan], time: Time, column: Int) -> F64 {
+  match (zero_before(zeros, time), zero_after(zeros, time)) {
+    (some(before), some(after)) => on_line(before, after, time, column)
+    (some(only), none) | (none, some(only)) => on_line(only, only, time, column)
+    (none, none) => F64.nan()
+  }
+}
+
+// Every reading has had its own sensor's drift taken out, once.
+pub spec fn is_corrected(corrected: Scan, raw: Scan, zeros: [Scan]) -> Bool {
+  corrected.time == raw.time
+    and corrected.pressures.size == raw.pressures.size
+    and every column, pressure in raw.pressures {
+      identical(corrected.pressures[column], pressure - drift_at(zeros, raw.time, column))
+    }
+}
+
 pub fn remove_drift(edit samples: [Scan], zeros: [Scan]) {
   require not zeros.is_empty()
+  claim if scans.are_in_order(zeros) {
+    every i, raw in old samples { is_corrected(samples[i], raw, zeros) }
+  }
 
-  for edit sample in samples {
+  for at, edit sample in samples {
+    invariant every i in at..samples.size { identical(samples[i], (old samples)[i]) }
+    invariant if scans.are_in_order(zeros) {
+      every i in 0..at { is_corrected(samples[i], (old samples)[i], zeros) }
+    }
+
+    spec raw = sample
     earlier_count = count_before(zeros, sample.time)
     before = zeros[max(earlier_count - 1, 0)]
     after = zeros[min(earlier_count, zeros.size - 1)]
-    span = F64(after.time - before.time)
-    progress = if span == 0.0 { 0.0 } else { F64(sample.time - before.time) / span }
+    prove if scans.are_in_order(zeros) {
+      identical(before, zero_before(zeros, raw.time) else after)
+        and identical(after, zero_after(zeros, raw.time) else before)
+    }
+
+    prove if scans.are_in_order(zeros) {
+      every i: Int {
+        identical(drift_at(zeros, raw.time, i), on_line(before, after, raw.time, i))
+      }
+    }
+
+    span = F64(after.time.units - before.time.units)
+    progress = if span == 0.0 { 0.0 } else { F64(sample.time.units - before.time.units) / span }
     for i, edit pressure in sample.pressures {
+      invariant every j in i..raw.pressures.size {
+        identical(sample.pressures[j], raw.pressures[j])
+      }
+
+      invariant every j in 0..i {
+        identical(sample.pressures[j], raw.pressures[j] - on_line(before, after, raw.time, j))
+      }
+
       pressure -= before.pressures[i] + (after.pressures[i] - before.pressures[i]) * progress
     }
   }

@@ -12,6 +12,12 @@ pub data Scanner { sensor_count: SensorCount, range: F64 }
 // whatever is computed from it is NaN too.
 pub data Scan { time: Time, pressures: List<F64> }
 
+pub spec fn are_in_order(scans: [Scan]) -> Bool {
+  every i in 0..scans.size {
+    every j in 0..i { scans[j].time < scans[i].time }
+  }
+}
+
 pub type Defect = wrong_count(found: Int, expected: Int) | bad_time | bad_value(sensor: Int)
 
 pub fn Defect.message(self) -> Text {
