@@ -1,6 +1,8 @@
 // Splits the log's rows into records. A record begins at a keyword, and a scan's record takes in
 // every row up to the next one. So the wrapping is never guessed from a count of values, and a
 // short sample can't borrow from the one after it.
+part proofs/words
+
 import ./scans { Scan, Scanner, SensorCount, Time }
 import ./tubing { RunNumber }
 
@@ -33,6 +35,8 @@ type Record { kind: Kind, line: Int, body: List<u8>, is_cut_off: Bool }
 fn Record.error(self, message: Str) -> LogError { LogError { line: @line, message } }
 
 fn Record.reject(self, reason: Str) -> Entry {
+  claim if succeeds { result is :rejected(_) }
+
   // The samples after a header that was swallowed would count toward the wrong direction.
   shouted = @body.upper_ascii()
   if not @is_cut_off and (shouted.contains("RUN") or shouted.contains("DIRECTION")) {
@@ -62,27 +66,123 @@ fn read_header(body: [u8]) -> Header? {
   }
 }
 
+// What the entries so far have settled, which later ones have to agree with.
+pub data Progress { scanner: Scanner? = none, last_run: RunNumber? = none, last_time: Time? = none }
+
+pub spec fn Progress.after(self, entry: Entry) -> Progress {
+  match entry {
+    :scanner(scanner) => Progress { ..self, scanner }
+    :header(header) => Progress { ..self, last_run: header.run }
+    :zero(scan) | :sample(scan) => Progress { ..self, last_time: scan.time }
+    :rejected(_) => self
+  }
+}
+
+spec fn Progress.allows_scan(self, scan: Scan) -> Bool {
+  @scanner is some(scanner)
+    and scan.pressures.size == scanner.sensor_count
+    and (@last_time is not some(last) or last < scan.time)
+}
+
+// Whether this entry may come next.
+pub spec fn Progress.allows(self, entry: Entry) -> Bool {
+  match entry {
+    :scanner(_) => @scanner is none
+    :header(header) => @scanner is not none and (@last_run else 0) < header.run
+    :zero(scan) => @allows_scan(scan)
+    :sample(scan) => @allows_scan(scan) and @last_run is not none
+    :rejected(_) => true
+  }
+}
+
+// A scan is made from its own record alone, and is rejected just if that record is bad.
+spec fn is_entry_for(entry: Entry, record: Record, scanner: Scanner?) -> Bool {
+  if record.is_cut_off { return entry is :rejected(_) }
+  match (record.kind, entry) {
+    (:scanner, :scanner(_)) | (:header, :header(_)) | (:stray, :rejected(_)) => true
+    (:zero, :zero(scan)) | (:sample, :sample(scan)) =>
+      scanner is some(known) and known.reads_as(record.body, scan)
+    (:zero | :sample, :rejected(_)) => scanner is some(known) and not known.can_read(record.body)
+    else => false
+  }
+}
+
 pub type Parser {
   line: Int = 0,
   open: Record? = none,
-  scanner: Scanner? = none,
-  last_run: RunNumber? = none,
-  last_time: Time? = none,
+  pub readonly progress: Progress = Progress {},
 }
 
 pub fn Parser.new() -> Parser { Parser {} }
 
+spec fn is_blank_or_comment(row: [u8]) -> Bool {
+  row.word_list().is_empty() or row.word_list()[0].first() == '#'
+}
+
+pub spec fn begins_with(row: [u8], keyword: [u8]) -> Bool {
+  not row.word_list().is_empty() and row.word_list()[0] == keyword
+}
+
+spec fn kind_begun_by(row: [u8]) -> Kind? {
+  if begins_with(row, "SENSORS") { return :scanner }
+  if begins_with(row, "RUN") { return :header }
+  if begins_with(row, "ZERO") { return :zero }
+  if begins_with(row, "SAMPLE") { return :sample }
+  none
+}
+
+spec fn Parser.is_continued_by(self, row: [u8]) -> Bool {
+  kind_begun_by(row) is none and @open is some(record) and record.kind is :zero | :sample | :stray
+}
+
+// Whether `entry` is what the record that was open in `earlier` has become.
+spec fn Parser.has_ended(self, earlier: Parser, entry: Entry?) -> Bool {
+  match (earlier.open, entry) {
+    (some(record), some(ended)) => is_entry_for(ended, record, earlier.progress.scanner)
+    (none, none) => true
+    else => false
+  }
+}
+
+// The entry, if there is one, was allowed next, and has been taken into account.
+pub spec fn Parser.has_given(self, earlier: Parser, entry: Entry?) -> Bool {
+  given = entry else return identical(@progress, earlier.progress)
+  earlier.progress.allows(given) and identical(@progress, earlier.progress.after(given))
+}
+
 // Takes the log's next row, and returns the record that it ends, if any. `is_cut_off` says that
 // the row has no line ending, so that its last number may have lost some digits.
 pub fn Parser.add_row(edit self, row: [u8], is_cut_off: Bool = false) -> Entry? {
+  claim if succeeds { @has_given(old self, result) }
+  claim if is_blank_or_comment(row) {
+    succeeds and result is none and identical(@open, old @open)
+  } else if (old self).is_continued_by(row) {
+    // A wrapped row's words all go to the record above it, however many that has already.
+    succeeds
+      and result is none
+      and old @open is some(was)
+      and @open is some(now)
+      and (now.kind, now.line, now.is_cut_off) == (was.kind, was.line, is_cut_off)
+      and now.body.word_list() == was.body.word_list() + row.word_list()
+  } else if succeeds {
+    // A keyword always starts afresh, so no record can shift the next, however bad it is.
+    @has_ended(old self, result)
+      and @open is some(now)
+      and (now.kind, now.line, now.is_cut_off)
+        == (kind_begun_by(row) else :stray, @line, is_cut_off)
+      and (now.kind is :stray or now.body.word_list() == row.word_list()[1..])
+  }
+
   @line += 1
   first_word = row.words().first() else return none
   if first_word.starts_with("#") { return none }
 
   keyword_kind = kind_of(first_word)
+  prove keyword_kind == kind_begun_by(row)
   if keyword_kind is none
       and edit @open is some(record)
       and record.kind is :zero | :sample | :stray {
+    proof words_join(record.body, row)
     record.body.push(' ')
     record.body.extend(row)
     record.is_cut_off = is_cut_off
@@ -90,6 +190,7 @@ pub fn Parser.add_row(edit self, row: [u8], is_cut_off: Bool = false) -> Entry? 
   }
 
   ended = @end_record()
+  proof words_after_first(row, row.trim_start())
   body = if keyword_kind is none { row } else { row.trim_start()[first_word.size..] }
   @open = Record { kind: keyword_kind else :stray, line: @line, body, is_cut_off }
   ended
@@ -97,27 +198,32 @@ pub fn Parser.add_row(edit self, row: [u8], is_cut_off: Bool = false) -> Entry? 
 
 // Ends the record that's being read, as the end of the log does.
 pub fn Parser.end_record(edit self) -> Entry? {
+  claim @open is none and @line == old @line
+  claim if succeeds {
+    @has_given(old self, result) and @has_ended(old self, result)
+  }
+
   record = try @open.take()
   if record.is_cut_off { return record.reject("the log ends in the middle of a row") }
 
-  match (record.kind, @scanner) {
-    (:scanner, none) => :scanner(@accept_scanner(record))
+  match (record.kind, @progress.scanner) {
+    (:scanner, none) => :scanner(@progress.accept_scanner(record))
     (:scanner, some(_)) => fail record.error("the log has a second SENSORS row")
     (_, none) => fail record.error("the log must begin with a SENSORS row")
-    (:header, _) => :header(@accept_header(record))
-    (:zero | :sample, some(scanner)) => @accept_scan(record, scanner)
+    (:header, _) => :header(@progress.accept_header(record))
+    (:zero | :sample, some(scanner)) => @progress.accept_scan(record, scanner)
     (:stray, _) => record.reject("it doesn't begin with SAMPLE or ZERO")
   }
 }
 
-fn Parser.accept_scanner(edit self, record: Record) -> Scanner {
+fn Progress.accept_scanner(edit self, record: Record) -> Scanner {
   scanner = read_scanner(record.body)
     else fail record.error("expected SENSORS count RANGE pascals, with both above 0")
   @scanner = scanner
   scanner
 }
 
-fn Parser.accept_header(edit self, record: Record) -> Header {
+fn Progress.accept_header(edit self, record: Record) -> Header {
   header = read_header(record.body) else fail record.error(
     "expected RUN number DIRECTION degrees Q pascals, with number and Q above 0"
   )
@@ -129,7 +235,7 @@ fn Parser.accept_header(edit self, record: Record) -> Header {
   header
 }
 
-fn Parser.accept_scan(edit self, record: Record, scanner: Scanner) -> Entry {
+fn Progress.accept_scan(edit self, record: Record, scanner: Scanner) -> Entry {
   if record.kind is :sample and @last_run is none {
     fail record.error("a sample comes before the first RUN header")
   }

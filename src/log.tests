@@ -71,6 +71,25 @@ test "a lost first row spoils the sample above it, and no other" {
   ]
 }
 
+test "a bad sample says what's wrong with it, and its time doesn't hold up the next" {
+  (bad, reason) = each(
+    ("9 1", "it has 1 value, not 3"),
+    ("9 1\n x 3", "value 2 isn't a number"),
+    ("-9 1 2 3", "its time isn't a number of seconds from 0 up"),
+  )
+
+  expect after_opening("SAMPLE {bad}\nSAMPLE 2 7 8\n 9\n")
+    == [:rejected("line 3: sample rejected: {reason}"), sample(2, [7.0, 8.0, 9.0])]
+}
+
+test "a SENSORS or RUN row needs each of its words, in order" {
+  expect refusal(
+    each("SENSORS 3", "SENSORS 3 RANGES 9", "SENSORS 3 RANGE 9 9", "SENSORS 3 RANGE 0")
+  ).starts_with("1: expected SENSORS count")
+  header = each("2 Q 9 DIRECTION 9", "2 DIRECTION 9", "2 DIRECTION 9 Q 9 9", "2 DIRECTION NaN Q 9")
+  expect refusal("{opening}RUN {header}").starts_with("3: expected RUN number")
+}
+
 test "a last row with no line ending isn't trusted" {
   expect after_opening(each("ZERO 1 1 2 3", "ZERO 1 1 2\n3", "ZERO 1 1 2 3\nRU"))
     == [:rejected("line 3: zero rejected: the log ends in the middle of a row")]

@@ -33,27 +33,46 @@ fn read_time(word: [u8]) -> Time? {
 }
 
 fn Scanner.read_pressure(self, word: [u8]) -> F64? {
+  // A reading is kept as it was written, unless the sensor had saturated.
+  claim if word.to_float() is some(written) {
+    result is some(kept)
+      and if -@range < written < @range { identical(kept, written) } else { kept.is_nan() }
+  } else {
+    (result is not none) == word.equals_no_case_ascii("nan") and (result else F64.nan()).is_nan()
+  }
+
   pressure = word.to_float()
     else return if word.equals_no_case_ascii("nan") { F64.nan() } else { none }
   if pressure.abs() < @range { pressure } else { F64.nan() }
 }
 
+// Whether this is a time, and then exactly one readable value for each sensor.
+pub spec fn Scanner.can_read(self, body: [u8]) -> Bool {
+  opaque
+  words = body.word_list()
+  words.size - 1 == @sensor_count
+    and read_time(words[0]) is not none
+    and every i in 1..words.size { @read_pressure(words[i]) is not none }
+}
+
+// Each sensor has the value that was written in its own place.
+pub spec fn Scanner.reads_as(self, body: [u8], scan: Scan) -> Bool {
+  opaque
+  words = body.word_list()
+  words.size - 1 == @sensor_count
+    and read_time(words[0]) == scan.time
+    and scan.pressures.size == @sensor_count
+    and every i, pressure in scan.pressures {
+      @read_pressure(words[i + 1]) is some(written) and identical(pressure, written)
+    }
+}
+
 // Reads a time and then the values, from all of a record's rows.
 pub fn Scanner.read_scan(self, body: [u8]) -> Scan {
   claim if body.words().list().size - 1 != @sensor_count { fails }
-
-  // No good scan is lost.
-  claim if body.words().list().size - 1 == @sensor_count {
-    succeeds
-      == (read_time(body.words().list()[0]) is not none
-        and every i in 1..=@sensor_count { @read_pressure(body.words().list()[i]) is not none })
-  }
-
-  // Each sensor gets the value that was written in its own place.
+  claim succeeds == @can_read(body)  // No good scan is lost.
   claim if succeeds {
-    result.pressures.size == @sensor_count and every i, pressure in result.pressures {
-      @read_pressure(body.words().list()[i + 1]) is some(written) and identical(pressure, written)
-    }
+    result.pressures.size == @sensor_count and @reads_as(body, result)
   }
 
   words = body.words().list()
