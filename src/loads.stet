@@ -21,6 +21,62 @@ data Term { column: Int, fx: F64, fy: F64, mz: F64 }
 // A floor as it's piped and covered during one run.
 pub type Floor { pub readonly number: Int, terms: List<Term> }
 
+// A share lies on its own tap's wall, and is read from its source's sensor.
+spec fn term_for(tap: Tap, share: Share, sensors: [Sensor?], scale: F64) -> Term {
+  push = -scale * F64(share.area)
+  fx = push * tap.facing.to_radians().cos()
+  fy = push * tap.facing.to_radians().sin()
+  sensor = if share.source < sensors.size { sensors[share.source] else 0 } else { 0 }
+  Term { column: sensor - 1, fx, fy, mz: F64(tap.position.x) * fy - F64(tap.position.y) * fx }
+}
+
+// One term for each share of each tap on the floor, and no others.
+spec fn terms_on(
+  floor: Int,
+  taps: [Tap],
+  shares: [List<Share>],
+  sensors: [Sensor?],
+  scale: F64,
+) -> [Term] {
+  tap = taps.last() else return []
+  at = taps.size - 1
+  earlier = terms_on(floor, taps[..at], shares, sensors, scale)
+  if tap.floor != floor or at >= shares.size { return earlier }
+  earlier + shares[at].map(share => term_for(tap, share, sensors, scale))
+}
+
+// The (fx, fy, mz) of these terms, with every pressure from the one sample.
+spec fn total(terms: [Term], sample: Scan) -> (F64, F64, F64) {
+  term = terms.last() else return (0.0, 0.0, 0.0)
+  (fx, fy, mz) = total(terms[..terms.size - 1], sample)
+  pressure = sample.pressures.get(term.column) else F64.nan()
+  (fx + pressure * term.fx, fy + pressure * term.fy, mz + pressure * term.mz)
+}
+
+spec fn is_total(load: Load, terms: [Term], sample: Scan) -> Bool {
+  opaque
+  (fx, fy, mz) = total(terms, sample)
+  load.time == sample.time
+    and amount(fx) == load.fx
+    and amount(fy) == load.fy
+    and amount(mz) == load.mz
+    and amount((fx * fx + fy * fy).sqrt()) == load.force
+}
+
+// Whether `record` has this floor's load at each sample.
+pub spec fn is_record_of(
+  record: [Load],
+  floor: Int,
+  taps: [Tap],
+  shares: [List<Share>],
+  sensors: [Sensor?],
+  scale: F64,
+  samples: [Scan],
+) -> Bool {
+  terms = terms_on(floor, taps, shares, sensors, scale)
+  record.size == samples.size and every i, load in record { is_total(load, terms, samples[i]) }
+}
+
 // `shares` and `sensors` have an item for each tap. Every load is multiplied by `scale`.
 pub fn Floor.new(
   number: Int,
@@ -29,10 +85,21 @@ pub fn Floor.new(
   sensors: [Sensor?],
   scale: F64,
 ) -> Floor {
+  claim result.number == number
+  claim identical(result.terms, terms_on(number, taps, shares, sensors, scale))
+
   var terms = List<Term>()
   for at, tap in taps {
+    invariant identical(terms, terms_on(number, taps[..at], shares, sensors, scale))
+
     if tap.floor != number { continue }
-    for share in shares[at] {
+    spec earlier = terms
+    for done, share in shares[at] {
+      invariant identical(
+        terms,
+        earlier + shares[at][..done].map(each => term_for(tap, each, sensors, scale)),
+      )
+
       sensor = sensors[share.source] else panic("a tap with no sensor is dead, and so is no source")
 
       // Pressure pushes against the outward normal.
@@ -47,14 +114,24 @@ pub fn Floor.new(
   Floor { number, terms }
 }
 
-fn amount(value: F64) -> Amount? { Amount.of(Micros.units(try (value * 1e6).round().to_int())) }
+fn amount(value: F64) -> Amount? {
+  claim if value.abs() <= 9e11 { result is not none }
+  claim if value.abs() <= 1e6 and result is some(rounded) {
+    (F64(rounded.units) - value * 1e6).abs() <= 0.51
+  }
+
+  Amount.of(Micros.units(try (value * 1e6).round().to_int()))
+}
 
 // Returns none if the load is beyond what an Amount holds.
 pub fn Floor.load_at(self, sample: Scan) -> Load? {
   claim if result is some(load) { load.time == sample.time }
+  claim if result is some(load) { is_total(load, @terms, sample) }
 
   var fx = 0.0, fy = 0.0, mz = 0.0
-  for term in @terms {
+  for done, term in @terms {
+    invariant identical((fx, fy, mz), total(@terms[..done], sample))
+
     pressure = sample.pressures[term.column]
     fx += pressure * term.fx
     fy += pressure * term.fy
@@ -71,6 +148,12 @@ pub fn Floor.record(self, samples: [Scan]) -> List<Load> {
   claim if succeeds {
     result.size == samples.size and every i, sample in samples { @load_at(sample) == result[i] }
   }
+
+  claim if succeeds {
+    every i, load in result { is_total(load, @terms, samples[i]) }
+  }
+
+  claim succeeds == every sample in samples { @load_at(sample) is not none }
 
   var loads = List<Load>()
   for sample in samples {
