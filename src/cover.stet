@@ -26,7 +26,7 @@ fn squared_gap(taps: [Tap], from: Size, to: Size) -> Int {
   dx * dx + dy * dy + dz * dz
 }
 
-spec fn can_cover(taps: [Tap], working: [Bool], dead: Int, other: Int) -> Bool {
+pub spec fn can_cover(taps: [Tap], working: [Bool], dead: Int, other: Int) -> Bool {
   0 <= other < taps.size and working[other] and taps[other].face == taps[dead].face
 }
 
@@ -94,7 +94,7 @@ fn shares_of(taps: [Tap], working: [Bool], tap: Size) -> List<Share> {
 spec fn units_in(shares: [Share]) -> Int { shares.sum(share => share.area.units) }
 
 // A working tap keeps its area. A dead one's goes, all of it, to its neighbors and nowhere else.
-spec fn is_shared_out(taps: [Tap], working: [Bool], tap: Int, shares: [Share]) -> Bool {
+pub spec fn is_shared_out(taps: [Tap], working: [Bool], tap: Int, shares: [Share]) -> Bool {
   units_in(shares) == taps[tap].area.units and every share in shares {
     share.area >= 0
       and if working[tap] {
@@ -120,6 +120,12 @@ spec fn units_on(face: Text, tap: Tap) -> Int {
   if tap.face == face { tap.area.units } else { 0 }
 }
 
+// Between them, a face's working taps hold exactly the area that the table gives that face.
+pub spec fn keeps_area(taps: [Tap], working: [Bool], face: Text, shares: [List<Share>]) -> Bool {
+  shares.sum(pieces => units_held(taps, working, face, pieces))
+    == taps.sum(tap => units_on(face, tap))
+}
+
 // Returns, for each tap, how its area is divided. `working` says which taps aren't dead.
 pub fn share_areas(taps: [Tap], working: [Bool]) -> List<List<Share>> {
   require working.size == taps.size
@@ -128,12 +134,8 @@ pub fn share_areas(taps: [Tap], working: [Bool]) -> List<List<Share>> {
       and every tap in 0..taps.size { is_shared_out(taps, working, tap, result[tap]) }
   }
 
-  // Between them, a face's working taps hold exactly the area that the table gives that face.
   claim every face: Text {
-    if succeeds {
-      result.sum(pieces => units_held(taps, working, face, pieces))
-        == taps.sum(tap => units_on(face, tap))
-    }
+    if succeeds { keeps_area(taps, working, face, result) }
   }
 
   // It only gives up if some face has no working tap.

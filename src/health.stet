@@ -86,6 +86,17 @@ fn has_gap(scans: [Scan], column: Int) -> Bool {
 // Returns why a sensor can't be trusted during a run, or none if it's working.
 pub fn fault_of(run: Run, sensor: Sensor, limits: Limits) -> Fault? {
   require run.samples.size >= fewest_samples
+  claim result != :off
+  claim (result == :out_of_range)
+    == any scan in run.zeros + run.samples { (scan.pressures.get(sensor - 1) else 0.0).is_nan() }
+
+  // A working sensor's zero never moves by more than the limit.
+  claim if result is none {
+    every at in 1..run.zeros.size {
+      jump = run.zeros[at].pressures[sensor - 1] - run.zeros[at - 1].pressures[sensor - 1]
+      not (jump.abs() > limits.max_drift * run.header.q)
+    }
+  }
 
   column = sensor - 1
   if has_gap(run.zeros, column) or has_gap(run.samples, column) { return :out_of_range }

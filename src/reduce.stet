@@ -5,6 +5,7 @@ import ./loads { Floor, Load }
 import ./log { Header }
 import ./peaks { Measure, Peak }
 import ./runs { Run }
+import ./scans { Scan }
 import ./taps { Tap }
 import ./tubing { Sensor }
 
@@ -13,6 +14,14 @@ pub data FloorRecord { floor: Int, loads: List<Load> }
 // `tap` is a position in the table.
 pub data DeadTap { tap: Size, sensor: Sensor?, fault: Fault, shares: List<Share> }
 
+// What a run's loads were worked out from. The first three have an item for each tap.
+pub data Workings {
+  sensors: List<Sensor?>,
+  faults: List<Fault?>,
+  shares: List<List<Share>>,
+  corrected: List<Scan>,
+}
+
 pub data Reduced {
   header: Header,
   sample_count: Int,
@@ -20,15 +29,89 @@ pub data Reduced {
 
   // From the lowest floor up. Every record has a load for each sample.
   records: List<FloorRecord>,
+  workings: ProofOnly<Workings>,
 }
 
 // The run can't give loads that could be trusted.
 pub data LeftOut { reason: Text }
 
+// Each tap is read from the sensor that it was piped to in this run, and judged by that sensor.
+spec fn Workings.follows_tubes(self, model: [Tap], run: Run, limits: Limits) -> Bool {
+  @sensors.size == model.size and @faults.size == model.size and every at, tap in model {
+    @sensors[at] == tap.tube.sensor_in(run.header.run)
+      and if @sensors[at] is some(sensor) {
+        run.samples.size >= health.fewest_samples
+          and @faults[at] == health.fault_of(run, sensor, limits)
+      } else {
+        @faults[at] == :off
+      }
+  }
+}
+
+// The areas that are shared out are those of just the taps that were found dead.
+spec fn Workings.covers_for_faults(self, model: [Tap]) -> Bool {
+  working = @faults.map(fault => fault is none)
+  working.size == model.size
+    and @shares.size == model.size
+    and every tap in 0..model.size { cover.is_shared_out(model, working, tap, @shares[tap]) }
+    and every face: Text { cover.keeps_area(model, working, face, @shares) }
+}
+
+spec fn Workings.has_no_drift(self, run: Run) -> Bool {
+  @corrected.size == run.samples.size
+    and every at, raw in run.samples { runs.is_corrected(@corrected[at], raw, run.zeros) }
+}
+
+// Every floor has a record, made from those sensors, shares and corrected samples.
+spec fn Workings.gives(self, records: [FloorRecord], model: [Tap], scale: F64) -> Bool {
+  records.map(record => record.floor) == taps.floors(model) and every record in records {
+    loads.is_record_of(record.loads, record.floor, model, @shares, @sensors, scale, @corrected)
+  }
+}
+
+// Just the dead taps are reported, each with the shares that were really used.
+spec fn Workings.is_told_by(self, dead_taps: [DeadTap]) -> Bool {
+  dead_taps.map(dead => Int(dead.tap))
+      == range_list(0, @faults.size).filter(tap => @faults[tap] is not none)
+    and every dead in dead_taps {
+      @faults.get(dead.tap) == some(some(dead.fault))
+        and @sensors.get(dead.tap) == some(dead.sensor)
+        and @shares.get(dead.tap) == dead.shares
+    }
+}
+
+pub spec fn Reduced.comes_from(
+  self,
+  model: [Tap],
+  run: Run,
+  limits: Limits,
+  target_q: F64,
+) -> Bool {
+  opaque
+  identical(@header, run.header)
+    and @sample_count == run.samples.size
+    and @workings.follows_tubes(model, run, limits)
+    and @workings.covers_for_faults(model)
+    and @workings.has_no_drift(run)
+    and @workings.gives(@records, model, target_q / run.header.q)
+    and @workings.is_told_by(@dead_taps)
+}
+
 // Loads are scaled to what they'd be at the dynamic pressure `target_q`.
 pub fn reduce(model: [Tap], take run: Run, limits: Limits, target_q: F64) -> Reduced {
   proved require taps.never_clash(model)
   claim tubing.wiring never failed
+  claim if succeeds and scans.are_in_order((old run).zeros) {
+    result.comes_from(model, old run, limits, target_q)
+  }
+
+  // A run is only left out for one of these reasons.
+  claim if fails {
+    (old run).samples.size < health.fewest_samples
+      or (old run).zeros.is_empty()
+      or cover.share_areas failed _
+      or Floor.record failed _
+  }
 
   if run.samples.size < health.fewest_samples {
     fail LeftOut { reason: "it has fewer than {health.fewest_samples} samples" }
@@ -65,7 +148,19 @@ pub fn reduce(model: [Tap], take run: Run, limits: Limits, target_q: F64) -> Red
     dead_taps.push(DeadTap { tap, sensor: sensors[tap], fault, shares: shares[tap] })
   }
 
-  Reduced { header: run.header, sample_count: run.samples.size, dead_taps, records }
+  spec workings = Workings { sensors, faults, shares, corrected: run.samples }
+  prove workings.follows_tubes(model, old run, limits)
+  prove workings.covers_for_faults(model)
+  prove if scans.are_in_order((old run).zeros) { workings.has_no_drift(old run) }
+  prove workings.gives(records, model, target_q / run.header.q)
+  prove workings.is_told_by(dead_taps)
+  Reduced {
+    header: run.header,
+    sample_count: run.samples.size,
+    dead_taps,
+    records,
+    workings: proof_only(workings),
+  }
 }
 
 // Returns every measure's peak for each floor.
