@@ -5,7 +5,7 @@ import file_trees { TreeWriter }
 import io
 import system
 import ./health { Limits, Stretch }
-import ./log { LogError, Parser }
+import ./log { LogError, Parser, Progress }
 import ./report
 import ./study { NoSuchSensor, Study }
 import ./taps
@@ -36,6 +36,8 @@ Options is cli.Cli {
 type NothingToReport {}
 
 fn save_finished_runs(edit study: Study, edit folder: TreeWriter, log_has_ended: Bool) {
+  claim identical(study.progress, old study.progress)
+
   while study.reduce_next(log_has_ended) is some(reduced) {
     for record in reduced.records {
       name = "floor-{record.floor}/run-{reduced.header.run}.csv"
@@ -45,8 +47,12 @@ fn save_finished_runs(edit study: Study, edit folder: TreeWriter, log_has_ended:
 }
 
 fn reduce_log(edit study: Study, edit input: io.Reader, edit folder: TreeWriter) {
+  proved require identical(study.progress, Progress {})
+
   var parser = Parser.new(), row_start = 0
   while input.read_line() is some(row) {
+    invariant identical(study.progress, parser.progress)
+
     has_no_ending = input.position() - row_start == row.size
     row_start = input.position()
     entry = parser.add_row(row, is_cut_off: has_no_ending) else continue
@@ -61,6 +67,8 @@ fn reduce_log(edit study: Study, edit input: io.Reader, edit folder: TreeWriter)
 
 // The folder appears whole or not at all, and never replaces earlier results.
 fn save_results(edit study: Study, options: Options) {
+  proved require identical(study.progress, Progress {})
+
   var input = io.reader_or_stdin(options.log.path())
   tree = system.TreeOptions {
     max_total_bytes: Size.largest(),

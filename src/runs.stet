@@ -9,23 +9,72 @@ import ./scans { Scan, Time }
 pub data Run { header: Header, samples: List<Scan>, zeros: List<Scan> }
 
 // Holds each run only until the zero after it arrives, so that a long log needn't fit in memory.
-pub type Collector { waiting: List<Run> = [], zeros: List<Scan> = [] }
+pub type Collector { pub readonly waiting: List<Run> = [], pub readonly zeros: List<Scan> = [] }
+  claim scans.are_in_order(@zeros)
+  claim every run in @waiting { scans.are_in_order(run.samples) }
 
 pub fn Collector.new() -> Collector { Collector {} }
+
+// Whether it holds no scan from this time on.
+pub spec fn Collector.ends_before(self, time: Time) -> Bool {
+  every zero in @zeros { zero.time < time } and every run in @waiting {
+    every sample in run.samples { sample.time < time }
+  }
+}
 
 pub fn Collector.start_run(edit self, header: Header) {
   @waiting.push(Run { header, samples: [], zeros: [] })
 }
 
-pub fn Collector.add_zero(edit self, take zero: Scan) { @zeros.push(zero) }
+pub fn Collector.add_zero(edit self, take zero: Scan) {
+  proved require @ends_before(zero.time)
+
+  @zeros.push(zero)
+}
 
 pub fn Collector.add_sample(edit self, take sample: Scan) {
+  proved require @ends_before(sample.time)
+
+  // It goes to the latest run, and to no other.
+  claim identical(@zeros, old @zeros) and @waiting.size == old @waiting.size
+  claim every at, run in old @waiting {
+    added: List<Scan> = if at == @waiting.size - 1 { [old sample] } else { [] }
+    identical(@waiting[at].header, run.header)
+      and identical(@waiting[at].samples, run.samples + added)
+  }
+
   edit run = @waiting.last() else panic("the parser refuses a sample before the first header")
   run.samples.push(sample)
 }
 
+// Among `zeros`, each sample has the same nearest ones as it has among `all`.
+pub spec fn has_nearest(zeros: [Scan], all: [Scan], samples: [Scan]) -> Bool {
+  every sample in samples {
+    identical(zero_before(zeros, sample.time), zero_before(all, sample.time))
+      and identical(zero_after(zeros, sample.time), zero_after(all, sample.time))
+  }
+}
+
 // Removes the oldest run, if nothing that's still to come in the log could affect it.
 pub fn Collector.take_finished(edit self, log_has_ended: Bool) -> Run? {
+  claim identical(@zeros, old @zeros)
+  claim if result is some(run) {
+    (old @waiting).first() is some(oldest)
+      and identical(run.header, oldest.header)
+      and identical(run.samples, oldest.samples)
+      and identical(@waiting, (old @waiting)[1..])
+      and scans.are_in_order(run.zeros)
+      and has_nearest(run.zeros, @zeros, run.samples)
+  } else {
+    identical(@waiting, old @waiting) and (@waiting.is_empty() or not log_has_ended)
+  }
+
+  // It waits for the run's last sample, and for the zero after that.
+  claim if not log_has_ended and result is some(run) {
+    not @waiting.is_empty()
+      and every sample in run.samples { zero_after(@zeros, sample.time) is not none }
+  }
+
   oldest = try @waiting.first()
   if not log_has_ended and (@waiting.size == 1 or ends_after(oldest.samples, @zeros)) {
     return none
@@ -49,6 +98,10 @@ fn count_before(zeros: [Scan], time: Time) -> Int {
 
 // Returns the zeros from the last one before these samples to the first one after them.
 pub fn zeros_around(samples: [Scan], zeros: [Scan]) -> [Scan] {
+  claim if scans.are_in_order(samples) and scans.are_in_order(zeros) {
+    scans.are_in_order(result) and has_nearest(result, zeros, samples)
+  }
+
   first = samples.first() else return zeros[..0]
   last = samples[samples.size - 1]
   from = max(count_before(zeros, first.time) - 1, 0)
@@ -58,6 +111,12 @@ pub fn zeros_around(samples: [Scan], zeros: [Scan]) -> [Scan] {
 
 // Whether every sample has a zero on both sides, so that its drift is known.
 pub fn Run.is_between_zeros(self) -> Bool {
+  claim if scans.are_in_order(@samples) and scans.are_in_order(@zeros) and not @samples.is_empty() {
+    result == every sample in @samples {
+      zero_before(@zeros, sample.time) is not none and zero_after(@zeros, sample.time) is not none
+    }
+  }
+
   sample = @samples.first() else return false
   zero = @zeros.first() else return false
   zero.time < sample.time and not ends_after(@samples, @zeros)

@@ -1,10 +1,10 @@
 // Follows a whole log: reduces each run as it finishes, and keeps what the summaries need.
 import ./health { Limits }
-import ./log { Entry, Header }
+import ./log { Entry, Header, Progress }
 import ./peaks { Measure, Peak }
 import ./reduce { DeadTap, Reduced }
 import ./runs { Collector }
-import ./scans { Scanner }
+import ./scans { Scanner, Time }
 import ./taps { Tap }
 
 // The table names a sensor that the log doesn't have.
@@ -24,16 +24,35 @@ pub type Study {
 
   // Everything that was left out or couldn't be corrected.
   pub readonly notices: List<Text> = [],
+
+  // How far the entries that were added have got.
+  pub readonly progress: ProofOnly<Progress> = proof_only(Progress {}),
 }
   claim taps.never_clash(@model)
+  claim every time: Time {
+    if @progress.last_time is not some(last) or last < time { @collector.ends_before(time) }
+  }
+
+  // Every sensor that a tap is ever piped to is in the log.
+  claim if @progress.scanner is some(scanner) { has_sensors_for(@model, scanner) }
 
 pub fn Study.new(take model: List<Tap>, limits: Limits, target_q: F64?) -> Study {
   proved require taps.never_clash(model)
+  claim identical(result.progress, Progress {})
 
   Study { model, limits, target_q, collector: Collector.new() }
 }
 
+spec fn has_sensors_for(model: [Tap], scanner: Scanner) -> Bool {
+  every tap in model {
+    (tap.tube.first_sensor else 0) <= scanner.sensor_count
+      and every change in tap.tube.changes { (change.sensor else 0) <= scanner.sensor_count }
+  }
+}
+
 fn check_sensors(model: [Tap], scanner: Scanner) {
+  claim succeeds == has_sensors_for(model, scanner)
+
   for tap in model {
     for piped in [tap.tube.first_sensor] + tap.tube.changes.map(change => change.sensor) {
       if piped is some(sensor) and sensor > scanner.sensor_count {
@@ -44,6 +63,10 @@ fn check_sensors(model: [Tap], scanner: Scanner) {
 }
 
 pub fn Study.add(edit self, take entry: Entry) {
+  proved require @progress.allows(entry)
+  claim if succeeds { identical(@progress, (old @progress).after(old entry)) }
+
+  spec progress = @progress.after(entry)
   match take entry {
     :scanner(scanner) => check_sensors(@model, scanner)
     :header(header) => {
@@ -54,10 +77,14 @@ pub fn Study.add(edit self, take entry: Entry) {
     :sample(scan) => @collector.add_sample(scan)
     :rejected(notice) => @notices.push(notice)
   }
+
+  @progress = proof_only(progress)
 }
 
 // Reduces the next run that has finished, passing over any that have to be left out.
 pub fn Study.reduce_next(edit self, log_has_ended: Bool) -> Reduced? {
+  claim identical(@progress, old @progress)
+
   loop {
     run = try @collector.take_finished(log_has_ended)
     title = "run {run.header.run} (direction {run.header.direction})"
