@@ -5,7 +5,7 @@ import file_trees { TreeWriter }
 import io
 import system
 import ./health { Limits, Stretch }
-import ./log { LogError, Parser, Progress }
+import ./log { LogError, Parser }
 import ./report
 import ./study { NoSuchSensor, Study }
 import ./taps
@@ -47,7 +47,7 @@ fn save_finished_runs(edit study: Study, edit folder: TreeWriter, log_has_ended:
 }
 
 fn reduce_log(edit study: Study, edit input: io.Reader, edit folder: TreeWriter) {
-  proved require identical(study.progress, Progress {})
+  proved require study.is_new()
 
   var parser = Parser.new(), row_start = 0
   while input.read_line() is some(row) {
@@ -67,7 +67,7 @@ fn reduce_log(edit study: Study, edit input: io.Reader, edit folder: TreeWriter)
 
 // The folder appears whole or not at all, and never replaces earlier results.
 fn save_results(edit study: Study, options: Options) {
-  proved require identical(study.progress, Progress {})
+  proved require study.is_new()
 
   var input = io.reader_or_stdin(options.log.path())
   tree = system.TreeOptions {
@@ -89,7 +89,7 @@ fn complain(exit_code: u8, message: Str) -> u8 {
 
 // Prints the notices, and returns the exit code that they call for.
 fn print_notices(study: Study) -> u8 {
-  for notice in study.notices { _ = complain(1, notice) }
+  for notice in study.notices { _ = complain(1, notice.message()) }
   if study.notices.is_empty() { 0 } else { 1 }
 }
 

@@ -101,6 +101,10 @@ pub spec fn Reduced.comes_from(
 pub fn reduce(model: [Tap], take run: Run, limits: Limits, target_q: F64) -> Reduced {
   proved require taps.never_clash(model)
   claim tubing.wiring never failed
+  claim if succeeds {
+    identical(result.header, (old run).header) and result.sample_count == (old run).samples.size
+  }
+
   claim if succeeds and scans.are_in_order((old run).zeros) {
     result.comes_from(model, old run, limits, target_q)
   }

@@ -67,7 +67,7 @@ pub fn summary_files(study: Study) -> List<(Text, Text)> {
     ("peaks.csv", peaks_csv(study.peaks)),
     ("runs.csv", runs_csv(study)),
     ("dead-taps.csv", dead_taps_csv(study)),
-    ("notices.txt", study.notices.map(notice => "{notice}\n").join("")),
+    ("notices.txt", study.notices.map(notice => "{notice.message()}\n").join("")),
   ]
 }
 

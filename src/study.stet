@@ -12,22 +12,64 @@ pub data NoSuchSensor { tap: Text, sensor: Int, sensor_count: Int }
 
 pub data RunSummary { header: Header, sample_count: Int, dead_taps: List<DeadTap> }
 
+// Something that was left out, or couldn't be corrected.
+pub type Notice = rejected(Text) | left_out(Header, reason: Text) | not_between_zeros(Header)
+
+fn title(header: Header) -> Text { "run {header.run} (direction {header.direction})" }
+
+pub fn Notice.message(self) -> Text {
+  match self {
+    :rejected(message) => message
+    :left_out(header, reason) => "{title(header)} left out: {reason}"
+    :not_between_zeros(header) =>
+      "{title(header)} isn't between two zeros, so some of its drift may remain"
+  }
+}
+
+// What a study has been given.
+pub spec data Intake { runs: List<Int>, sample_count: Int, rejections: List<Text> }
+
+pub spec fn Intake.after(self, entry: Entry) -> Intake {
+  match entry {
+    :header(header) => Intake { ..self, runs: @runs + [header.run] }
+    :sample(_) => Intake { ..self, sample_count: @sample_count + 1 }
+    :rejected(message) => Intake { ..self, rejections: @rejections + [message] }
+    :scanner(_) | :zero(_) => self
+  }
+}
+
 pub type Study {
   pub readonly model: List<Tap>,
   limits: Limits,
 
   // The dynamic pressure that all loads are scaled to. If none was chosen, it's the first run's.
   pub readonly target_q: F64?,
-  collector: Collector,
+  pub readonly collector: Collector,
   pub readonly runs: List<RunSummary> = [],
   pub readonly peaks: List<Peak> = [],
-
-  // Everything that was left out or couldn't be corrected.
-  pub readonly notices: List<Text> = [],
+  pub readonly notices: List<Notice> = [],
 
   // How far the entries that were added have got.
   pub readonly progress: ProofOnly<Progress> = proof_only(Progress {}),
+  pub readonly intake: ProofOnly<Intake> =
+    proof_only(Intake { runs: [], sample_count: 0, rejections: [] }),
 }
+  // Nothing is left out without a notice: not a record, a run or a sample.
+  claim every message in @intake.rejections {
+    any notice in @notices { notice is :rejected(told) and told == message }
+  }
+  claim every number in @intake.runs {
+    any run in @collector.waiting { run.header.run == number }
+      or any run in @runs { run.header.run == number }
+      or any notice in @notices { notice is :left_out(header, _) and header.run == number }
+  }
+
+  claim if every notice in @notices { notice is not :left_out(_, _) } {
+    @intake.runs.size == @runs.size + @collector.waiting.size
+      and @intake.sample_count
+        == @runs.sum(run => run.sample_count) + @collector.waiting.sum(run => run.samples.size)
+  }
+
   claim taps.never_clash(@model)
   claim every time: Time {
     if @progress.last_time is not some(last) or last < time { @collector.ends_before(time) }
@@ -36,9 +78,14 @@ pub type Study {
   // Every sensor that a tap is ever piped to is in the log.
   claim if @progress.scanner is some(scanner) { has_sensors_for(@model, scanner) }
 
+pub spec fn Study.is_new(self) -> Bool {
+  identical(@progress, Progress {})
+    and @intake == Intake { runs: [], sample_count: 0, rejections: [] }
+}
+
 pub fn Study.new(take model: List<Tap>, limits: Limits, target_q: F64?) -> Study {
   proved require taps.never_clash(model)
-  claim identical(result.progress, Progress {})
+  claim result.is_new()
 
   Study { model, limits, target_q, collector: Collector.new() }
 }
@@ -65,8 +112,20 @@ fn check_sensors(model: [Tap], scanner: Scanner) {
 pub fn Study.add(edit self, take entry: Entry) {
   proved require @progress.allows(entry)
   claim if succeeds { identical(@progress, (old @progress).after(old entry)) }
+  claim if succeeds { @intake == (old @intake).after(old entry) }
+
+  // Unless one was chosen, loads are scaled to the first run's dynamic pressure.
+  claim identical(
+    @target_q,
+    if old entry is :header(header) and old @target_q is none {
+      some(header.q)
+    } else {
+      old @target_q
+    },
+  )
 
   spec progress = @progress.after(entry)
+  spec intake = @intake.after(entry)
   match take entry {
     :scanner(scanner) => check_sensors(@model, scanner)
     :header(header) => {
@@ -75,29 +134,39 @@ pub fn Study.add(edit self, take entry: Entry) {
     }
     :zero(scan) => @collector.add_zero(scan)
     :sample(scan) => @collector.add_sample(scan)
-    :rejected(notice) => @notices.push(notice)
+    :rejected(message) => @notices.push(:rejected(message))
   }
 
   @progress = proof_only(progress)
+  @intake = proof_only(intake)
 }
 
 // Reduces the next run that has finished, passing over any that have to be left out.
 pub fn Study.reduce_next(edit self, log_has_ended: Bool) -> Reduced? {
-  claim identical(@progress, old @progress)
+  claim identical(@progress, old @progress) and @intake == old @intake
+  claim identical(@target_q, old @target_q)
+  claim if log_has_ended and result is none { @collector.waiting.is_empty() }
+
+  // What's returned is the reduction of a whole run, with a notice if its drift isn't known.
+  claim if result is some(reduced) {
+    last Collector.take_finished returned some(run)
+      and @target_q is some(q)
+      and reduced.comes_from(@model, run, @limits, q)
+      and (run.is_between_zeros()
+        or identical(@notices.last(), some(:not_between_zeros(run.header))))
+  }
 
   loop {
     run = try @collector.take_finished(log_has_ended)
-    title = "run {run.header.run} (direction {run.header.direction})"
+    header = run.header
     is_between_zeros = run.is_between_zeros()
     target_q = @target_q else panic("the first header sets it")
     reduced = reduce.reduce(@model, run, @limits, target_q) catch left_out {
-      @notices.push("{title} left out: {left_out.reason}")
+      @notices.push(:left_out(header, left_out.reason))
       continue
     }
 
-    if not is_between_zeros {
-      @notices.push("{title} isn't between two zeros, so some of its drift may remain")
-    }
+    if not is_between_zeros { @notices.push(:not_between_zeros(header)) }
 
     @runs.push(RunSummary {
       header: reduced.header,
