@@ -131,6 +131,10 @@ spec fn kind_begun_by(row: [u8]) -> Kind? {
   none
 }
 
+// Whether a record of this kind has begun, and hasn't been handed over yet.
+pub spec fn Parser.has_open_sample(self) -> Bool { @open?.kind == :sample }
+pub spec fn Parser.has_open_header(self) -> Bool { @open?.kind == :header }
+
 spec fn Parser.is_continued_by(self, row: [u8]) -> Bool {
   kind_begun_by(row) is none and @open is some(record) and record.kind is :zero | :sample | :stray
 }

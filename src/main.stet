@@ -6,6 +6,7 @@ import io
 import system
 import ./health { Limits, Stretch }
 import ./log { LogError, Parser }
+import ./reduce { Reduced }
 import ./report
 import ./study { NoSuchSensor, Study }
 import ./taps
@@ -35,23 +36,59 @@ Options is cli.Cli {
 
 type NothingToReport {}
 
-fn save_finished_runs(edit study: Study, edit folder: TreeWriter, log_has_ended: Bool) {
-  claim identical(study.progress, old study.progress)
+fn save_records(reduced: Reduced, edit folder: TreeWriter) {
+  claim if succeeds { TreeWriter.add_file.calls.size == reduced.records.size }
 
-  while study.reduce_next(log_has_ended) is some(reduced) {
-    for record in reduced.records {
-      name = "floor-{record.floor}/run-{reduced.header.run}.csv"
-      folder.add_file(name, add => add(report.record_csv(record.loads)))
-    }
+  for record in reduced.records {
+    name = "floor-{record.floor}/run-{reduced.header.run}.csv"
+    folder.add_file(name, add => add(report.record_csv(record.loads)))
   }
+}
+
+fn save_finished_runs(edit study: Study, edit folder: TreeWriter, log_has_ended: Bool) {
+  claim identical(study.progress, old study.progress) and study.intake == old study.intake
+  claim if succeeds and log_has_ended { study.collector.waiting.is_empty() }
+  claim if succeeds {
+    after Study.reduce_next(_, _) returned some(reduced) { save_records(reduced) returned _ }
+  }
+
+  while study.reduce_next(log_has_ended) is some(reduced) { save_records(reduced, edit folder) }
+}
+
+spec fn rows_read(keyword: [u8]) -> Int {
+  io.Reader.read_line.calls.count(
+    call => call.result is some(some(row)) and log.begins_with(row, keyword)
+  )
+}
+
+// Each RUN or SAMPLE row so far has been taken in or rejected, unless the parser still holds it.
+spec fn accounts_for_rows(study: Study, holds_header: Bool, holds_sample: Bool) -> Bool {
+  lost_headers = rows_read("RUN") - study.intake.runs.size - Int(holds_header)
+  lost_samples = rows_read("SAMPLE") - study.intake.sample_count - Int(holds_sample)
+  lost_headers >= 0
+    and lost_samples >= 0
+    and lost_headers + lost_samples <= study.intake.rejections.size
 }
 
 fn reduce_log(edit study: Study, edit input: io.Reader, edit folder: TreeWriter) {
   proved require study.is_new()
 
+  claim if succeeds {
+    last io.Reader.read_line returned none
+      and accounts_for_rows(study, false, false)
+      and study.collector.waiting.is_empty()
+  }
+
+  // With no notice, every run and every sample in the log has been reduced.
+  claim if succeeds and study.notices.is_empty() {
+    study.runs.size == rows_read("RUN")
+      and study.runs.sum(run => run.sample_count) == rows_read("SAMPLE")
+  }
+
   var parser = Parser.new(), row_start = 0
   while input.read_line() is some(row) {
     invariant identical(study.progress, parser.progress)
+    invariant accounts_for_rows(study, parser.has_open_header(), parser.has_open_sample())
 
     has_no_ending = input.position() - row_start == row.size
     row_start = input.position()
@@ -89,11 +126,21 @@ fn complain(exit_code: u8, message: Str) -> u8 {
 
 // Prints the notices, and returns the exit code that they call for.
 fn print_notices(study: Study) -> u8 {
+  claim (result == 0) == study.notices.is_empty()
+  claim complain.calls.size == study.notices.size
+
   for notice in study.notices { _ = complain(1, notice.message()) }
   if study.notices.is_empty() { 0 } else { 1 }
 }
 
 fn main() -> u8 {
+  // Success means that the whole log was reduced and saved, with nothing to tell.
+  claim if result == 0 {
+    cli.read<Options> failed _
+      or (save_results returned _
+        and any reduce_log(study, _, _) returned _ { study.notices.is_empty() })
+  }
+
   options = cli.read<Options>("tap-reducer") catch e { return cli.report(e) }
   text = io.read_text(options.table.path()) catch e { return complain(2, e.unquoted()) }
   model = taps.read_table(text) catch e { return complain(2, "tap table: {e.message}") }
