@@ -7,7 +7,7 @@ pub type Measure = force | fx_max | fx_min | fy_max | fy_min | mz_max | mz_min
 
 pub data Peak { header: Header, floor: Int, measure: Measure, load: Load }
 
-spec fn is_worse(measure: Measure, a: Load, b: Load) -> Bool {
+pub spec fn is_worse(measure: Measure, a: Load, b: Load) -> Bool {
   match measure {
     :force => a.force > b.force
     :fx_max => a.fx > b.fx

@@ -102,6 +102,12 @@ pub fn reduce(model: [Tap], take run: Run, limits: Limits, target_q: F64) -> Red
   proved require taps.never_clash(model)
   claim tubing.wiring never failed
   claim if succeeds {
+    every record in result.records {
+      any tap in model { tap.floor == record.floor }
+    }
+  }
+
+  claim if succeeds {
     identical(result.header, (old run).header) and result.sample_count == (old run).samples.size
   }
 
@@ -167,8 +173,28 @@ pub fn reduce(model: [Tap], take run: Run, limits: Limits, target_q: F64) -> Red
   }
 }
 
+// Whether this peak's load is one that its floor really had, in the run that it names.
+pub spec fn Reduced.has_load_of(self, peak: Peak) -> Bool {
+  identical(peak.header, @header)
+    and any record in @records { record.floor == peak.floor and record.loads.has(peak.load) }
+}
+
+// Whether there's a peak for this floor and measure that no load in the record is worse than.
+pub spec fn FloorRecord.is_within(self, found: [Peak], measure: Measure) -> Bool {
+  any peak in found {
+    peak.floor == @floor
+      and peak.measure == measure
+      and every load in @loads { not peaks.is_worse(measure, load, peak.load) }
+  }
+}
+
 // Returns every measure's peak for each floor.
 pub fn Reduced.peaks(self) -> List<Peak> {
+  claim every peak in result { @has_load_of(peak) }
+  claim every record in @records {
+    every measure: Measure { record.is_within(result, measure) }
+  }
+
   var found = List<Peak>()
   for record in @records {
     for measure in Measure.all {

@@ -53,6 +53,9 @@ pub type Study {
   pub readonly progress: ProofOnly<Progress> = proof_only(Progress {}),
   pub readonly intake: ProofOnly<Intake> =
     proof_only(Intake { runs: [], sample_count: 0, rejections: [] }),
+
+  // Every run that was reduced, with the force records that aren't kept in memory.
+  pub readonly reductions: ProofOnly<List<Reduced>> = proof_only([]),
 }
   // Nothing is left out without a notice: not a record, a run or a sample.
   claim every message in @intake.rejections {
@@ -68,6 +71,23 @@ pub type Study {
     @intake.runs.size == @runs.size + @collector.waiting.size
       and @intake.sample_count
         == @runs.sum(run => run.sample_count) + @collector.waiting.sum(run => run.samples.size)
+  }
+
+  // Each reduced run is summed up, and its peaks are kept.
+  claim @runs.size == @reductions.size and every at, run in @runs {
+    identical(run.header, @reductions[at].header)
+      and run.sample_count == @reductions[at].sample_count
+      and run.dead_taps == @reductions[at].dead_taps
+  }
+
+  claim every peak in @peaks {
+    any reduced in @reductions { reduced.has_load_of(peak) }
+  }
+  claim every reduced in @reductions {
+    every record in reduced.records {
+      any tap in @model { tap.floor == record.floor }
+        and every measure: Measure { record.is_within(@peaks, measure) }
+    }
   }
 
   claim taps.never_clash(@model)
@@ -145,6 +165,10 @@ pub fn Study.add(edit self, take entry: Entry) {
 pub fn Study.reduce_next(edit self, log_has_ended: Bool) -> Reduced? {
   claim identical(@progress, old @progress) and @intake == old @intake
   claim identical(@target_q, old @target_q)
+  claim identical(
+    @reductions,
+    if result is some(reduced) { old @reductions + [reduced] } else { old @reductions },
+  )
   claim if log_has_ended and result is none { @collector.waiting.is_empty() }
 
   // What's returned is the reduction of a whole run, with a notice if its drift isn't known.
@@ -175,11 +199,46 @@ pub fn Study.reduce_next(edit self, log_has_ended: Bool) -> Reduced? {
     })
 
     @peaks.append(reduced.peaks())
+    @reductions = proof_only(@reductions + [reduced])
     return reduced
   }
 }
 
 // Returns each floor's worst peak by this measure, from the lowest floor up.
 pub fn Study.worst(self, measure: Measure) -> List<Peak> {
-  taps.floors(@model).filter_map(floor => peaks.worst_of(@peaks, floor, measure))
+  // Each is a load that its floor had, and no instant of any reduced run had a worse one.
+  claim every peak in result {
+    peak.measure == measure and any reduced in @reductions { reduced.has_load_of(peak) }
+  }
+
+  claim every reduced in @reductions {
+    every record in reduced.records { record.is_within(result, measure) }
+  }
+
+  claim every i in 0..result.size {
+    every j in 0..i { result[j].floor < result[i].floor }
+  }
+
+  floors = taps.floors(@model)
+  proof keeps_floors_in_order(floors, floor => peaks.worst_of(@peaks, floor, measure))
+  floors.filter_map(floor => peaks.worst_of(@peaks, floor, measure))
+}
+
+proof fn keeps_floors_in_order(floors: [Int], worst_on: fn(Int) -> Peak?) {
+  require every i in 0..floors.size {
+    every j in 0..i { floors[j] < floors[i] }
+  }
+
+  require every floor in floors { worst_on(floor) is not some(peak) or peak.floor == floor }
+
+  spec found = floors.filter_map(worst_on)
+  claim every i in 0..found.size {
+    every j in 0..i { found[j].floor < found[i].floor }
+  }
+
+  if not floors.is_empty() {
+    lower = floors[..floors.size - 1]
+    keeps_floors_in_order(lower, worst_on)
+    prove every peak in lower.filter_map(worst_on) { peak.floor < floors[floors.size - 1] }
+  }
 }

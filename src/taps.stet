@@ -92,7 +92,9 @@ pub fn floors(taps: [Tap]) -> List<Int> {
     any tap in taps { tap.floor == floor }
   }
 
-  claim every i in 1..result.size { result[i - 1] < result[i] }
+  claim every i in 0..result.size {
+    every j in 0..i { result[j] < result[i] }
+  }
 
   Set.of(taps.map(tap => tap.floor)).keys().sorted()
 }
