@@ -134,6 +134,17 @@ pub fn Study.add(edit self, take entry: Entry) {
   claim if succeeds { identical(@progress, (old @progress).after(old entry)) }
   claim if succeeds { @intake == (old @intake).after(old entry) }
 
+  // Each header, zero and sample is handed on just as it came.
+  claim match old entry {
+    :header(header) => @collector.waiting.last() is some(run)
+      and identical(run.header, header)
+      and run.samples.is_empty()
+    :zero(scan) => identical(@collector.zeros, old @collector.zeros + [scan])
+    :sample(scan) =>
+      @collector.waiting.last() is some(run) and identical(run.samples.last(), some(scan))
+    :scanner(_) | :rejected(_) => identical(@collector, old @collector)
+  }
+
   // Unless one was chosen, loads are scaled to the first run's dynamic pressure.
   claim identical(
     @target_q,
