@@ -9,8 +9,8 @@ fn scans_of(pressures: [F64]) -> List<Scan> {
   List.filled_by(pressures.size, at => Scan { time: Time(at), pressures: [7.0, pressures[at]] })
 }
 
-fn judge(samples: [F64], zeros: [F64] = [0.0, 0.0]) -> Fault? {
-  header = Header { run: 1, direction: 0.0, q: 100.0 }
+fn judge(samples: [F64], zeros: [F64] = [0.0, 0.0], q: F64 = 100.0) -> Fault? {
+  header = Header { run: 1, direction: 0.0, q }
   fault_of(Run { header, samples: scans_of(samples), zeros: scans_of(zeros) }, 2, limits)
 }
 
@@ -48,6 +48,34 @@ test "drift that bends at a zero during the run doesn't pass for wind" {
   expect judge_around_a_zero([29.0, 33.0, 33.0, 29.0]) == :flat  // It traps 25 Pa, and drifts.
   expect judge_around_a_zero([25.0, 25.0, 25.0, 25.0]) == :flat  // It's stuck, unlike its zeros.
   expect judge_around_a_zero([40.0, 55.0, 30.0, 45.0]) is none
+}
+
+test "both limits are parts of the run's own Q" {
+  expect judge([4.01, -4.01, -4.01, 4.01], q: 400.0) is none
+  expect judge([3.99, -3.99, -3.99, 3.99], q: 400.0) == :flat
+  expect judge(gusts, [0.0, 79.9], q: 400.0) is none
+  expect judge(gusts, [0.0, 80.1], q: 400.0) == :zero_jumped
+}
+
+test "every part of a run is judged, by all of its own samples and no others" {
+  blocked = each(0..7)
+  var readings = List.filled(7, gusts).flat_map(part => copy part[..])
+  for at in 0..4 { readings[4 * blocked + at] = 45.0 }
+  expect judge(readings) == :flat
+
+  readings[4 * blocked + each(0..4)] = 60.0
+  expect judge(readings) is none
+}
+
+test "a leak is flat though the samples are unevenly spaced" (gaps: [u8; 6], start: u32) {
+  var samples = List<Scan>(), micros = 0
+  for gap in gaps {
+    micros += 1000 * (Int(gap) + 1)
+    time = Time(start) + scans.Seconds.units(micros)
+    samples.push(Scan { time, pressures: [300.0 - F64(micros) / 5000.0] })
+  }
+
+  expect fluctuation(samples, 0) < 1e-4
 }
 
 test "the few samples left over after a stretch aren't judged alone" {

@@ -99,8 +99,20 @@ test "a last row with no line ending isn't trusted" {
   ]
 }
 
+test "a header that's cut off has no samples to misplace, so the log is kept" {
+  expect after_opening("RUN 2 DIRECTION 9 Q 6")
+    == [:rejected("line 3: record rejected: the log ends in the middle of a row")]
+}
+
+test "a header is kept as it was written" {
+  expect after_opening("RUN 7 DIRECTION -382.25 Q 0.125\n")
+    == [:header(Header { run: 7, direction: -382.25, q: 0.125 })]
+}
+
 test "a damaged header can't send samples to the wrong direction" {
-  damaged = each("RUN 2 DIRECTION 9 Q 6", "\nRUM 2 DIRECTION 9 Q 6", "\nrun 2 direction 9 q 6")
+  damaged =
+    each("RUN 2 DIRECTION 9 Q 6", "\nRUM 2 DIRECTION 9 Q 6", "\nrun 2 direction 9 q 6", "RUN 2 DIR")
+
   expect refusal("{opening}SAMPLE 1 1 2 3{damaged}\nSAMPLE 2 1 2 3")
     == "3: this record seems to run into a damaged RUN header"
 }

@@ -5,6 +5,10 @@ test "a scan is a time and a value for each sensor" {
     == Scan { time: 1.25, pressures: [-3.0, 45.0, 0.5] }
 }
 
+test "a time is rounded to the nearest microsecond" {
+  expect scanner.read_scan("{each("0.0000026", "0.0000034")} 1 2 3").time == 0.000003
+}
+
 test "a scan with too few or too many values is rejected" {
   expect scanner.read_scan("0 1 2") fails :wrong_count(2, 3)
   expect scanner.read_scan("0 1 2 3 4") fails :wrong_count(4, 3)

@@ -14,6 +14,12 @@ test "a row becomes a tap, with its position rounded and its area exact" {
   ]
 }
 
+test "a row's signs, fractions and capitals are kept" {
+  tap = read_table("{header}b1,North,-2,-0.000016,0.000016,-2000,-22.5,1,off,\n")[0]
+  expect (tap.name, tap.face, tap.floor, tap.facing) == ("b1", "North", -2, -22.5)
+  expect tap.position == Position { x: -0.00002, y: 0.00002, z: -2000 }
+}
+
 test "floors are listed once each, from the lowest up" {
   expect floors(read_table("{header}a,n,10,0,0,0,0,1,1,\nb,n,2,0,0,0,0,1,2,\nc,n,10,0,0,0,0,1,3,"))
     == [2, 10]
