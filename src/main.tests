@@ -115,6 +115,48 @@ test "a log that was cut off in its last zero says what that cost" with scenario
       tap-reducer: run 2 (direction 90) isn't between two zeros, so some of its drift may remain
 
       """
+    expect read_file("out/notices.txt") == result.stderr.replace("tap-reducer: ", "")
+  })
+}
+
+test "when no run is left, each one's reason is still given" with scenarios {
+  with_example(() => {
+    result = reduce_text("SENSORS 4 RANGE 9\nRUN 1 DIRECTION 0 Q 1\nRUN 2 DIRECTION 5 Q 1\n")
+    expect result.exit_code == 2
+    expect result.stderr == """
+      tap-reducer: run 1 (direction 0) left out: it has fewer than 3 samples
+      tap-reducer: run 2 (direction 5) left out: it has fewer than 3 samples
+      tap-reducer: the log has no run that could be reduced
+
+      """
+  })
+}
+
+test "a tap that's off in two runs is listed for each, and counted once" with scenarios {
+  with_example(() => {
+    write_file("taps", example_taps.replace("0.02,4,", "0.02,off,"))
+    expect run_command("taps log out").stdout
+      .ends_with("Covered for 1 dead tap: see dead-taps.csv\n")
+    expect read_file("out/dead-taps.csv") == """
+      run,tap,face,sensor,fault,covered_by,area
+      1,S2,south,off,off,S1,0.020000000
+      2,S2,south,off,off,S1,0.020000000
+
+      """
+  })
+}
+
+test "the results say what each run's Q was, and what it was scaled to" with scenarios {
+  (options, scaled_to) = each(("", 100), ("--q 400", 400))
+  with_example(() => {
+    result = reduce_text(example_log.replace("90 Q 100", "90 Q 50"), options)
+    expect result.stdout.contains("at a dynamic pressure of {scaled_to} Pa\n")
+    expect read_file("out/runs.csv") == """
+      run,direction,q,scaled_to_q,samples,dead_taps
+      1,0,100,{scaled_to},3,0
+      2,90,50,{scaled_to},3,1
+
+      """
   })
 }
 

@@ -8,3 +8,17 @@ grep -q '^ *1  *90  *2  *3.577709 ' summary
 
 cat "$example/tunnel.log" | "$PROGRAM" "$example/taps.csv" - from-pipe | diff summary -
 diff -r from-file from-pipe
+
+# The folder may be there already, if it's empty.
+mkdir empty
+"$PROGRAM" "$example/taps.csv" "$example/tunnel.log" empty > /dev/null
+diff -r from-file empty
+
+# A summary that can't be written gives exit code 3, and the results are still saved.
+if [ -w /dev/full ]; then
+  code=0
+  "$PROGRAM" "$example/taps.csv" "$example/tunnel.log" unseen > /dev/full 2> errors || code=$?
+  test "$code" = 3
+  grep -q 'the summary was lost' errors
+  diff -r from-file unseen
+fi
