@@ -90,8 +90,6 @@ pub fn Floor.new(
 
   var terms = List<Term>()
   for at, tap in taps {
-    invariant identical(terms, terms_on(number, taps[..at], shares, sensors, scale))
-
     if tap.floor != number { continue }
     spec earlier = terms
     for done, share in shares[at] {

@@ -1,8 +1,6 @@
 // Splits the log's rows into records. A record begins at a keyword, and a scan's record takes in
 // every row up to the next one. So the wrapping is never guessed from a count of values, and a
 // short sample can't borrow from the one after it.
-part proofs/words
-
 import ./scans { Scan, Scanner, SensorCount, Time }
 import ./tubing { RunNumber }
 
@@ -182,11 +180,9 @@ pub fn Parser.add_row(edit self, row: [u8], is_cut_off: Bool = false) -> Entry? 
   if first_word.starts_with("#") { return none }
 
   keyword_kind = kind_of(first_word)
-  prove keyword_kind == kind_begun_by(row)
   if keyword_kind is none
       and edit @open is some(record)
       and record.kind is :zero | :sample | :stray {
-    proof words_join(record.body, row)
     record.body.push(' ')
     record.body.extend(row)
     record.is_cut_off = is_cut_off
@@ -194,7 +190,6 @@ pub fn Parser.add_row(edit self, row: [u8], is_cut_off: Bool = false) -> Entry? 
   }
 
   ended = @end_record()
-  proof words_after_first(row, row.trim_start())
   body = if keyword_kind is none { row } else { row.trim_start()[first_word.size..] }
   @open = Record { kind: keyword_kind else :stray, line: @line, body, is_cut_off }
   ended

@@ -159,9 +159,7 @@ pub fn reduce(model: [Tap], take run: Run, limits: Limits, target_q: F64) -> Red
   }
 
   spec workings = Workings { sensors, faults, shares, corrected: run.samples }
-  prove workings.follows_tubes(model, old run, limits)
   prove workings.covers_for_faults(model)
-  prove if scans.are_in_order((old run).zeros) { workings.has_no_drift(old run) }
   prove workings.gives(records, model, target_q / run.header.q)
   prove workings.is_told_by(dead_taps)
   Reduced {

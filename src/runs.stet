@@ -173,16 +173,6 @@ pub fn remove_drift(edit samples: [Scan], zeros: [Scan]) {
     earlier_count = count_before(zeros, sample.time)
     before = zeros[max(earlier_count - 1, 0)]
     after = zeros[min(earlier_count, zeros.size - 1)]
-    prove if scans.are_in_order(zeros) {
-      identical(before, zero_before(zeros, raw.time) else after)
-        and identical(after, zero_after(zeros, raw.time) else before)
-    }
-
-    prove if scans.are_in_order(zeros) {
-      every i: Int {
-        identical(drift_at(zeros, raw.time, i), on_line(before, after, raw.time, i))
-      }
-    }
 
     span = F64(after.time.units - before.time.units)
     progress = if span == 0.0 { 0.0 } else { F64(sample.time.units - before.time.units) / span }

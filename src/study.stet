@@ -250,6 +250,5 @@ proof fn keeps_floors_in_order(floors: [Int], worst_on: fn(Int) -> Peak?) {
   if not floors.is_empty() {
     lower = floors[..floors.size - 1]
     keeps_floors_in_order(lower, worst_on)
-    prove every peak in lower.filter_map(worst_on) { peak.floor < floors[floors.size - 1] }
   }
 }

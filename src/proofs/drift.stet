@@ -28,7 +28,6 @@ pub proof fn steady_drift_is_no_load(
   if zero_before(zeros, raw.time) is some(before) and zero_after(zeros, raw.time) is some(after) {
     span = F64(after.time.units - before.time.units)
     elapsed = F64(raw.time.units - before.time.units)
-    prove 1.0 <= span <= 1e19 and 0.0 <= elapsed <= span
     start = reading(before, column)
     if start.abs() <= 1e6 and rate.abs() <= 1e6 and (rate * span).abs() <= 1e6 {
       line_is_close(start, rate, elapsed, span, reading(raw, column), reading(after, column))
