@@ -202,6 +202,19 @@ pub fn Parser.end_record(edit self) -> Entry? {
     @has_given(old self, result) and @has_ended(old self, result)
   }
 
+  // A good sample, in its proper place, is never a reason to refuse the log.
+  claim if old @open is some(ending)
+      and ending.kind is :sample
+      and old @progress.scanner is some(known) {
+    every scan: Scan {
+      if not ending.is_cut_off
+          and known.reads_as(ending.body, scan)
+          and (old @progress).allows(:sample(scan)) {
+        succeeds
+      }
+    }
+  }
+
   record = try @open.take()
   if record.is_cut_off { return record.reject("the log ends in the middle of a row") }
 

@@ -73,6 +73,11 @@ pub type Study {
         == @runs.sum(run => run.sample_count) + @collector.waiting.sum(run => run.samples.size)
   }
 
+  // A notice is never withdrawn.
+  claim every method {
+    old @notices.size <= @notices.size and identical(@notices[..old @notices.size], old @notices)
+  }
+
   // Each reduced run is summed up, and its peaks are kept.
   claim @runs.size == @reductions.size and every at, run in @runs {
     identical(run.header, @reductions[at].header)
@@ -91,6 +96,8 @@ pub type Study {
   }
 
   claim taps.never_clash(@model)
+
+  // Whatever scan the parser may give next is later than all that the collector holds.
   claim every time: Time {
     if @progress.last_time is not some(last) or last < time { @collector.ends_before(time) }
   }
@@ -181,6 +188,9 @@ pub fn Study.reduce_next(edit self, log_has_ended: Bool) -> Reduced? {
     if result is some(reduced) { old @reductions + [reduced] } else { old @reductions },
   )
   claim if log_has_ended and result is none { @collector.waiting.is_empty() }
+
+  // A run is only passed over if it can't be reduced.
+  claim reduce.reduce failed _ or Collector.take_finished.calls.size == 1
 
   // What's returned is the reduction of a whole run, with a notice if its drift isn't known.
   claim if result is some(reduced) {
