@@ -31,6 +31,8 @@ SPEC.md is a short brief, so these were decided without the owner.
   log is refused, since either of the two could be the wrong one.
 - A log is also refused for a bad SENSORS or RUN row, a sample before the first RUN, or a rejected
   record that seems to have swallowed a RUN row.
+- Rows are never counted, only values. So if lost rows leave a sample with exactly the right number
+  of values, some of them from a later sample, that can't be noticed.
 - A zero or a sample with a value that isn't a number is rejected whole.
 - A last row with no line ending may have lost digits, so its record is rejected.
 - Each ZERO stands alone. Several in a row aren't averaged, and a sample uses the nearest on each side.
