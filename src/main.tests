@@ -222,6 +222,12 @@ test "a run is judged in parts of at least 500 samples, or of --stretch" with sc
   with_example(() => { expect fault_of_b(readings, options: options) == fault })
 }
 
+test "a tube that blocks in the middle of a run is found" with scenarios {
+  wind = List.filled(126, gusts(90.0)).join([])
+  readings = wind + List.filled(992, 150.0) + wind
+  with_example(() => { expect fault_of_b(readings) == "flat" })
+}
+
 test "a tubing change to a sensor that the log lacks is refused" with scenarios {
   changes = each("2:5", "9:5", "2:5 3:4", "2:off 3:5")
   with_example(() => {
