@@ -67,6 +67,44 @@ test "every part of a run is judged, by all of its own samples and no others" {
   expect judge(readings) is none
 }
 
+// The RMS about the best straight line, by the textbook's two passes.
+fn model_rms(samples: [Scan]) -> F64 {
+  count = F64(samples.size)
+  points = samples.map(sample => (F64(sample.time - samples[0].time), sample.pressures[0]))
+  mean_x = points.sum(((x, _)) => x) / count
+  mean_y = points.sum(((_, y)) => y) / count
+  centered = points.map(((x, y)) => (x - mean_x, y - mean_y))
+  slope = centered.sum(((x, y)) => x * y) / centered.sum(((x, _)) => x * x)
+  (centered.sum(((x, y)) => (y - slope * x).powi(2)) / count).sqrt()
+}
+
+// A reading, and the microseconds since the one before it, less one.
+data Step { gap: u32, pressure: i16 }
+
+type ShortStretch = Int where 3 <= it <= 9
+
+test "a tap is flat just if its quietest stretch is, wherever that lies" (
+  first_steps: [Step; 3],
+  later_steps: List<Step>,
+  stretch: ShortStretch,
+) {
+  var samples = List<Scan>(), time: Time = 1_800_000_000
+  for step in first_steps[..] + later_steps {
+    time += scans.Seconds.units(Int(step.gap) + 1)
+    samples.push(Scan { time, pressures: [F64(step.pressure) / 16.0] })
+  }
+
+  size = min(stretch, samples.size)
+  var quietest = F64.infinity()
+  for from in 0..=samples.size - size {
+    quietest = min(quietest, model_rms(samples[from..from + size]))
+  }
+
+  run = Run { header: Header { run: 1, direction: 0.0, q: 1.0 }, samples, zeros: [] }
+  expect fault_of(run, 1, Limits { ..limits, stretch, flat_below: quietest + 0.001 }) == :flat
+  expect fault_of(run, 1, Limits { ..limits, stretch, flat_below: quietest - 0.001 }) is none
+}
+
 test "a leak is flat though the samples are unevenly spaced" (gaps: [u8; 6], start: u32) {
   var samples = List<Scan>(), micros = 0
   for gap in gaps {
