@@ -17,35 +17,76 @@ pub type Fault =
 // `flat_below` and `max_drift` are fractions of the run's dynamic pressure.
 pub data Limits { flat_below: F64, max_drift: F64, stretch: Stretch }
 
-// The root mean square of a sensor's readings about their best straight line. Measuring from a line
-// keeps drift or a slow leak from passing for wind.
-fn fluctuation(samples: [Scan], column: Int) -> F64 {
-  count = F64(samples.size)
-  var mean_time = 0.0, mean_pressure = 0.0
-  for sample in samples {
-    mean_time += F64(sample.time - samples[0].time) / count
-    mean_pressure += sample.pressures[column] / count
-  }
+// What it takes to fit a straight line to some readings.
+data Sums {
+  time: F64 = 0.0,
+  pressure: F64 = 0.0,
+  time_squares: F64 = 0.0,
+  products: F64 = 0.0,
+  pressure_squares: F64 = 0.0,
+}
 
-  var time_squares = 0.0, products = 0.0, pressure_squares = 0.0
-  for sample in samples {
-    time = F64(sample.time - samples[0].time) - mean_time
-    pressure = sample.pressures[column] - mean_pressure
-    time_squares += time * time
-    products += time * pressure
-    pressure_squares += pressure * pressure
+// Measuring from one of the stretch's own samples keeps a late time or a high pressure from
+// drowning the fluctuation in rounding.
+fn Sums.of_one(sample: Scan, origin: Scan, column: Int) -> Sums {
+  time = F64(sample.time.units - origin.time.units)
+  pressure = sample.pressures[column] - origin.pressures[column]
+  Sums {
+    time,
+    pressure,
+    time_squares: time * time,
+    products: time * pressure,
+    pressure_squares: pressure * pressure,
   }
+}
+
+fn Sums.plus(self, other: Sums) -> Sums {
+  Sums {
+    time: @time + other.time,
+    pressure: @pressure + other.pressure,
+    time_squares: @time_squares + other.time_squares,
+    products: @products + other.products,
+    pressure_squares: @pressure_squares + other.pressure_squares,
+  }
+}
+
+// The mean square of `count` readings about their best straight line. Measuring from a line keeps
+// drift or a slow leak from passing for wind.
+fn Sums.mean_square(self, count: F64) -> F64 {
+  time_spread = count * @time_squares - @time * @time
+  joint_spread = count * @products - @time * @pressure
+  pressure_spread = count * @pressure_squares - @pressure * @pressure
 
   // Rounding can leave a perfect line's remainder just below zero.
-  ((pressure_squares - products * products / time_squares).abs() / count).sqrt()
+  (pressure_spread - joint_spread * joint_spread / time_spread).abs() / (count * count)
+}
+
+// The least RMS of any `size` samples in a row. There are so few samples that all such stretches
+// have one in common, so each is put together from its part up to that one and its part after.
+fn least_fluctuation(samples: [Scan], column: Int, size: Stretch) -> F64 {
+  require size <= samples.size < 2 * size
+
+  common = samples[size - 1]
+  var heads = List.filled(size, Sums {})
+  for from in reverse 0..size - 1 {
+    heads[from] = heads[from + 1].plus(Sums.of_one(samples[from], common, column))
+  }
+
+  var tail = Sums {}, least = F64.infinity()
+  for from, last in samples[size - 1..] {
+    tail = tail.plus(Sums.of_one(last, common, column))
+    least = min(least, heads[from].plus(tail).mean_square(F64(size)))
+  }
+
+  least.sqrt()
 }
 
 fn one_sensor(scans: [Scan], column: Int) -> List<Scan> {
   scans.map(scan => Scan { time: scan.time, pressures: [scan.pressures[column]] })
 }
 
-fn is_flat(samples: [Scan], zeros: [Scan], column: Int, least_rms: F64) -> Bool {
-  if fluctuation(samples, column) < least_rms { return true }
+fn goes_flat(samples: [Scan], zeros: [Scan], column: Int, size: Stretch, least_rms: F64) -> Bool {
+  if least_fluctuation(samples, column, size) < least_rms { return true }
 
   // Drift bends at a zero that's among the samples, so no one line takes it out.
   around = runs.zeros_around(samples, zeros)
@@ -55,16 +96,16 @@ fn is_flat(samples: [Scan], zeros: [Scan], column: Int, least_rms: F64) -> Bool 
 
   var corrected = one_sensor(samples, column)
   runs.remove_drift(edit corrected, one_sensor(around, column))
-  fluctuation(corrected, 0) < least_rms
+  least_fluctuation(corrected, 0, size) < least_rms
 }
 
-// The run is judged in equal parts, so that a tube that blocks partway through is caught too.
+// Every stretch is judged, wherever it starts, so that a tube that blocks partway through is caught
+// too. They're taken `size` at a time, and a run that's shorter than a stretch is judged whole.
 fn has_flat_stretch(run: Run, column: Int, limits: Limits) -> Bool {
-  size = run.samples.size
-  parts = max(size / limits.stretch, 1)
-  for part in 0..parts {
-    samples = run.samples[part * size / parts..(part + 1) * size / parts]
-    if is_flat(samples, run.zeros, column, limits.flat_below * run.header.q) { return true }
+  size = min(limits.stretch, run.samples.size)
+  for from in 0..=run.samples.size - size by size {
+    samples = run.samples[from..].first_items(2 * size - 1)
+    if goes_flat(samples, run.zeros, column, size, limits.flat_below * run.header.q) { return true }
   }
 
   false

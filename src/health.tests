@@ -50,6 +50,24 @@ test "drift that bends at a zero during the run doesn't pass for wind" {
   expect judge_around_a_zero([40.0, 55.0, 30.0, 45.0]) is none
 }
 
+test "a blocked stretch is found wherever it and the bend in its drift lie" {
+  (from, bend) = (each(0..=8), each(0..11))
+  zeros = [
+    Scan { time: 0, pressures: [0.0] },
+    Scan { time: Time(2 * bend + 2), pressures: [F64(10 * bend + 10)] },
+    Scan { time: 24, pressures: [F64(20 * bend - 100)] },
+  ]
+
+  samples = List.filled_by(12, at => {
+    drift = F64(5 * min(2 * at + 1, 4 * bend + 3 - 2 * at))
+    pressure = if from <= at < from + 4 { 90.0 } else { gusts[at % 4] }
+    Scan { time: Time(2 * at + 1), pressures: [pressure + drift] }
+  })
+
+  run = Run { header: Header { run: 1, direction: 0.0, q: 100.0 }, samples, zeros }
+  expect fault_of(run, 1, limits) == :flat
+}
+
 test "both limits are parts of the run's own Q" {
   expect judge([4.01, -4.01, -4.01, 4.01], q: 400.0) is none
   expect judge([3.99, -3.99, -3.99, 3.99], q: 400.0) == :flat
@@ -57,13 +75,13 @@ test "both limits are parts of the run's own Q" {
   expect judge(gusts, [0.0, 80.1], q: 400.0) == :zero_jumped
 }
 
-test "every part of a run is judged, by all of its own samples and no others" {
-  blocked = each(0..7)
+test "every stretch of a run is judged, by all of its own samples and no others" {
+  from = each(0..=24)
   var readings = List.filled(7, gusts).flat_map(part => copy part[..])
-  for at in 0..4 { readings[4 * blocked + at] = 45.0 }
+  for at in 0..4 { readings[from + at] = 90.0 }
   expect judge(readings) == :flat
 
-  readings[4 * blocked + each(0..4)] = 60.0
+  readings[from + each(0..4)] = 10.0
   expect judge(readings) is none
 }
 
@@ -113,11 +131,12 @@ test "a leak is flat though the samples are unevenly spaced" (gaps: [u8; 6], sta
     samples.push(Scan { time, pressures: [300.0 - F64(micros) / 5000.0] })
   }
 
-  expect fluctuation(samples, 0) < 1e-4
+  expect least_fluctuation(samples, 0, samples.size) < 1e-4
 }
 
-test "the few samples left over after a stretch aren't judged alone" {
-  expect judge([40.0, 55.0, 30.0, 45.0, 45.0, 45.0, 45.0]) is none
+test "a run's last samples are flat only if they fill a stretch" {
+  expect judge([40.0, 55.0, 30.0, 45.0, 45.0, 45.0, 45.0]) == :flat
+  expect judge([40.0, 55.0, 45.0, 30.0, 45.0, 45.0, 45.0]) is none
 }
 
 test "one lost reading, in a sample or a zero, kills the tap" {

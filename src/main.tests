@@ -209,15 +209,18 @@ test "a zero may move by 20% of Q, or by --max-drift" with scenarios {
   with_example(() => { expect fault_of_b(gusts(30.0), jump, options) == fault })
 }
 
-test "a run is judged in parts of at least 500 samples, or of --stretch" with scenarios {
+test "a tap is flat once it's blocked for 500 samples, or for --stretch" with scenarios {
   (options, size, fault) = each(
-    ("", 999, "working"),
+    ("", 503, "working"),
+    ("", 504, "flat"),
+    ("", 999, "flat"),
     ("", 1000, "flat"),
-    ("--stretch 5", 9, "working"),
+    ("--stretch 5", 8, "working"),
+    ("--stretch 5", 9, "flat"),
     ("--stretch 5", 10, "flat"),
   )
 
-  // The tube blocks after four samples, which only shows if the run has a second part.
+  // The tube blocks after four samples.
   readings = gusts(90.0) + List.filled(size - 4, 0.0)
   with_example(() => { expect fault_of_b(readings, options: options) == fault })
 }
