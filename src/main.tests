@@ -106,6 +106,13 @@ test "a run with a dead face is left out, and the others are still reduced" with
   })
 }
 
+test "a run whose header lost its start isn't counted as the run before it" with scenarios {
+  with_example(() => {
+    expect reduce_text(example_log.replace("RUN 2 DIREC", ""))
+      == refused("line 13: this record seems to run into a damaged RUN header")
+  })
+}
+
 test "a log that was cut off in its last zero says what that cost" with scenarios {
   with_example(() => {
     result = reduce_text(example_log.trim_end())
