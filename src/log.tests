@@ -117,6 +117,16 @@ test "a damaged header can't send samples to the wrong direction" {
     == "3: this record seems to run into a damaged RUN header"
 }
 
+test "whatever stretch of the log is lost, a header with a keyword left is noticed" {
+  text = "SAMPLE 1 1 2.5\n -3\nRUN 2 DIRECTION 90 Q 60\nSAMPLE 2 1 2 3\n"
+  (from, upto) = (each(9..text.size), each(9..text.size))
+  keywords = [(19, "RUN"), (25, "DIRECTION"), (37, " Q ")]
+  if from > upto or keywords.all(((at, word)) => from < at + word.size and at < upto) { return }
+
+  entries = parse("{opening}{text[..from]}{text[upto..]}SAMPLE 3 1 2 3\n") catch _ { return }
+  expect entries.count(entry => entry is :header(_)) == 2
+}
+
 test refusal {
   "RUN 1 DIRECTION 0 Q 1"                 => "1: the log must begin with a SENSORS row"
   "SENSORS 0 RANGE 500"                   => "1: expected SENSORS count RANGE pascals, with both above 0"
