@@ -32,12 +32,16 @@ type Record { kind: Kind, line: Int, body: List<u8>, is_cut_off: Bool }
 
 fn Record.error(self, message: Str) -> LogError { LogError { line: @line, message } }
 
+fn is_trace_of_header(word: [u8]) -> Bool {
+  shouted = word.upper_ascii()
+  shouted.contains("RUN") or shouted.contains("DIRECTION") or shouted == "Q"
+}
+
 fn Record.reject(self, reason: Str) -> Entry {
   claim if succeeds { result is :rejected(_) }
 
   // The samples after a header that was swallowed would count toward the wrong direction.
-  shouted = @body.upper_ascii()
-  if not @is_cut_off and (shouted.contains("RUN") or shouted.contains("DIRECTION")) {
+  if not @is_cut_off and @body.words().any(word => is_trace_of_header(word)) {
     fail @error("this record seems to run into a damaged RUN header")
   }
 
