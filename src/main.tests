@@ -95,6 +95,15 @@ test "none of a short or long sample's values reach the results" with scenarios 
   })
 }
 
+test "a sample that a scanner's warning broke into costs only that sample" with scenarios {
+  warning = each("OVERRUN", "[truncated]")
+  with_example(() => {
+    result = reduce_text(example_log.replace("SAMPLE 2 ", "SAMPLE 1.5 400 {warning}\nSAMPLE 2 "))
+    expect result.stderr == "tap-reducer: line 9: sample rejected: it has 2 values, not 4\n"
+    expect result.exit_code == 1 and result.stdout.starts_with(example_summary)
+  })
+}
+
 test "a run with a dead face is left out, and the others are still reduced" with scenarios {
   with_example(() => {
     result = reduce_text(example_log.replace("SAMPLE 6 -74  86", "SAMPLE 6 -74 NaN"))
