@@ -82,6 +82,26 @@ test "a bad sample says what's wrong with it, and its time doesn't hold up the n
     == [:rejected("line 3: sample rejected: {reason}"), sample(2, [7.0, 8.0, 9.0])]
 }
 
+// Scraps that a message might be made of, with some of a header's letters among them.
+table Scrap | text: Str {
+  over      | "OVER"
+  t         | "t"
+  run       | "RUN"
+  small     | "run"
+  q         | "Q"
+  digit     | "7"
+  dash      | "-"
+  point     | "."
+}
+
+test "a word that no header has costs only the sample that it's in" (rest: List<Scrap>) {
+  word = each("OVER", "t", "[t", "1.#Q_") + rest.map(scrap => scrap.text).join("")
+  values = each("{word} 2 3", "1 2\n{word}", "1 2 3 {word}")
+  entries = after_opening("SAMPLE 1 {values}\nSAMPLE 2 7 8 9\n")
+  expect entries.size == 2 and entries[0] is :rejected(_)
+  expect entries[1] == sample(2, [7.0, 8.0, 9.0])
+}
+
 test "a SENSORS or RUN row needs each of its words, in order" {
   expect refusal(
     each("SENSORS 3", "SENSORS 3 RANGES 9", "SENSORS 3 RANGE 9 9", "SENSORS 3 RANGE 0")
