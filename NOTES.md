@@ -30,7 +30,8 @@ SPEC.md is a short brief, so these were decided without the owner.
 - Times are rounded to a microsecond, start from 0 or more, and have to rise. If one doesn't, the
   log is refused, since either of the two could be the wrong one.
 - A log is also refused for a bad SENSORS or RUN row, a sample before the first RUN, or a rejected
-  record that seems to have swallowed a RUN row.
+  record that seems to have swallowed a RUN row. That's one with a word whose letters begin with
+  RUN, a word with DIRECTION in it, or Q as a word, in either case.
 - Rows are never counted, only values. So if lost rows leave a sample with exactly the right number
   of values, some of them from a later sample, that can't be noticed.
 - A zero or a sample with a value that isn't a number is rejected whole.

@@ -32,9 +32,14 @@ type Record { kind: Kind, line: Int, body: List<u8>, is_cut_off: Bool }
 
 fn Record.error(self, message: Str) -> LogError { LogError { line: @line, message } }
 
+const non_letters = ascii_set_where(byte => not byte.is_letter())
+
+// RUN may be stuck to the end of a number, but it doesn't count inside a word such as OVERRUN.
 fn is_trace_of_header(word: [u8]) -> Bool {
   shouted = word.upper_ascii()
-  shouted.contains("RUN") or shouted.contains("DIRECTION") or shouted == "Q"
+  shouted.trim_chars(non_letters).starts_with("RUN")
+    or shouted.contains("DIRECTION")
+    or shouted == "Q"
 }
 
 fn Record.reject(self, reason: Str) -> Entry {

@@ -130,8 +130,13 @@ test "a header is kept as it was written" {
 }
 
 test "a damaged header can't send samples to the wrong direction" {
-  damaged =
-    each("RUN 2 DIRECTION 9 Q 6", "\nRUM 2 DIRECTION 9 Q 6", "\nrun 2 direction 9 q 6", "RUN 2 DIR")
+  damaged = each(
+    "RUN 2 DIRECTION 9 Q 6",
+    "\nRUM 2 DIRECTION 9 Q 6",
+    "\nrun 2 direction 9 q 6",
+    "RUN 2 DIR",
+    " NaNRUN 2 DIRECTION 9 Q 6",
+  )
 
   expect refusal("{opening}SAMPLE 1 1 2 3{damaged}\nSAMPLE 2 1 2 3")
     == "3: this record seems to run into a damaged RUN header"
