@@ -22,8 +22,17 @@ pub spec fn Collector.ends_before(self, time: Time) -> Bool {
   }
 }
 
+pub spec fn Collector.has_started(self, earlier: Collector, header: Header) -> Bool {
+  identical(@zeros, earlier.zeros)
+    and identical(@waiting, earlier.waiting + [Run { header, samples: [], zeros: [] }])
+}
+
 pub fn Collector.start_run(edit self, header: Header) {
   @waiting.push(Run { header, samples: [], zeros: [] })
+}
+
+pub spec fn Collector.has_added_zero(self, earlier: Collector, zero: Scan) -> Bool {
+  identical(@zeros, earlier.zeros + [zero]) and identical(@waiting, earlier.waiting)
 }
 
 pub fn Collector.add_zero(edit self, take zero: Scan) {
@@ -32,16 +41,21 @@ pub fn Collector.add_zero(edit self, take zero: Scan) {
   @zeros.push(zero)
 }
 
+// The sample has gone to the latest run, and to no other.
+pub spec fn Collector.has_added_sample(self, earlier: Collector, sample: Scan) -> Bool {
+  identical(@zeros, earlier.zeros)
+    and not @waiting.is_empty()
+    and @waiting.size == earlier.waiting.size
+    and every at, run in earlier.waiting {
+      added: List<Scan> = if at == @waiting.size - 1 { [sample] } else { [] }
+      identical(@waiting[at].header, run.header)
+        and identical(@waiting[at].samples, run.samples + added)
+    }
+}
+
 pub fn Collector.add_sample(edit self, take sample: Scan) {
   proved require @ends_before(sample.time)
-
-  // It goes to the latest run, and to no other.
-  claim identical(@zeros, old @zeros) and @waiting.size == old @waiting.size
-  claim every at, run in old @waiting {
-    added: List<Scan> = if at == @waiting.size - 1 { [old sample] } else { [] }
-    identical(@waiting[at].header, run.header)
-      and identical(@waiting[at].samples, run.samples + added)
-  }
+  claim @has_added_sample(old self, old sample)
 
   edit run = @waiting.last() else panic("the parser refuses a sample before the first header")
   run.samples.push(sample)

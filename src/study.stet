@@ -141,14 +141,12 @@ pub fn Study.add(edit self, take entry: Entry) {
   claim if succeeds { identical(@progress, (old @progress).after(old entry)) }
   claim if succeeds { @intake == (old @intake).after(old entry) }
 
-  // Each header, zero and sample is handed on just as it came.
+  // Each header, zero and sample is handed on just as it came, and the earlier ones stay as they
+  // are.
   claim match old entry {
-    :header(header) => @collector.waiting.last() is some(run)
-      and identical(run.header, header)
-      and run.samples.is_empty()
-    :zero(scan) => identical(@collector.zeros, old @collector.zeros + [scan])
-    :sample(scan) =>
-      @collector.waiting.last() is some(run) and identical(run.samples.last(), some(scan))
+    :header(header) => @collector.has_started(old @collector, header)
+    :zero(scan) => @collector.has_added_zero(old @collector, scan)
+    :sample(scan) => @collector.has_added_sample(old @collector, scan)
     :scanner(_) | :rejected(_) => identical(@collector, old @collector)
   }
 
@@ -189,12 +187,20 @@ pub fn Study.reduce_next(edit self, log_has_ended: Bool) -> Reduced? {
   )
   claim if log_has_ended and result is none { @collector.waiting.is_empty() }
 
+  // The zeros, and the runs that still wait, stay as they are.
+  claim identical(@collector.zeros, old @collector.zeros)
+  claim identical(@collector.waiting, (old @collector.waiting).last_items(@collector.waiting.size))
+
   // A run is only passed over if it can't be reduced.
   claim reduce.reduce failed _ or Collector.take_finished.calls.size == 1
 
   // What's returned is the reduction of a whole run, with a notice if its drift isn't known.
   claim if result is some(reduced) {
     last Collector.take_finished returned some(run)
+      and runs.has_nearest(run.zeros, @collector.zeros, run.samples)
+      and any held in old @collector.waiting {
+        identical(run.header, held.header) and identical(run.samples, held.samples)
+      }
       and @target_q is some(q)
       and reduced.comes_from(@model, run, @limits, q)
       and (run.is_between_zeros()
