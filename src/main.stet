@@ -47,6 +47,7 @@ fn save_records(reduced: Reduced, edit folder: TreeWriter) {
 
 fn save_finished_runs(edit study: Study, edit folder: TreeWriter, log_has_ended: Bool) {
   claim identical(study.progress, old study.progress) and study.intake == old study.intake
+  claim identical(study.collector.zeros, old study.collector.zeros)
   claim if succeeds and log_has_ended { study.collector.waiting.is_empty() }
   claim if succeeds {
     after Study.reduce_next(_, _) returned some(reduced) { save_records(reduced) returned _ }
@@ -83,6 +84,20 @@ fn reduce_log(edit study: Study, edit input: io.Reader, edit folder: TreeWriter)
   claim if succeeds and study.notices.is_empty() {
     study.runs.size == rows_read("RUN")
       and study.runs.sum(run => run.sample_count) == rows_read("SAMPLE")
+  }
+
+  // The parser gets every row as it was read, and the study gets every entry as it was parsed.
+  claim before Parser.add_row(_, row, _) {
+    last io.Reader.read_line returned some(given) and row == given
+  }
+
+  claim if succeeds {
+    Parser.add_row.calls.size == io.Reader.read_line.calls.size - 1
+  }
+
+  claim before Study.add(_, entry) {
+    (last Parser.add_row returned some(parsed) and identical(entry, parsed))
+      or (last Parser.end_record returned some(ended) and identical(entry, ended))
   }
 
   var parser = Parser.new(), row_start = 0
