@@ -121,10 +121,17 @@ fn amount(value: F64) -> Amount? {
   Amount.of(Micros.units(try (value * 1e6).round().to_int()))
 }
 
+// Whether each part of the load is a number, and is well within what an Amount holds.
+spec fn fits(terms: [Term], sample: Scan) -> Bool {
+  (fx, fy, mz) = total(terms, sample)
+  fx.abs() <= 9e11 and fy.abs() <= 9e11 and mz.abs() <= 9e11 and (fx * fx + fy * fy).sqrt() <= 9e11
+}
+
 // Returns none if the load is beyond what an Amount holds.
 pub fn Floor.load_at(self, sample: Scan) -> Load? {
   claim if result is some(load) { load.time == sample.time }
   claim if result is some(load) { is_total(load, @terms, sample) }
+  claim if fits(@terms, sample) { result is not none }
 
   var fx = 0.0, fy = 0.0, mz = 0.0
   for done, term in @terms {
