@@ -38,6 +38,9 @@ type NothingToReport {}
 
 fn save_records(reduced: Reduced, edit folder: TreeWriter) {
   claim if succeeds { TreeWriter.add_file.calls.size == reduced.records.size }
+  claim before report.record_csv(loads) {
+    any record in reduced.records { record.loads == loads }
+  }
 
   for record in reduced.records {
     name = "floor-{record.floor}/run-{reduced.header.run}.csv"

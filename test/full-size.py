@@ -49,3 +49,9 @@ assert worst == [("230", "-1.920000")] * 30, worst
 with open("out/runs.csv") as file:
     runs = [(row["samples"], row["dead_taps"]) for row in csv.DictReader(file)]
 assert runs == [(str(SAMPLES), "10")] * 36, runs
+for floor in range(1, 31):
+    for run in range(36):
+        with open(f"out/floor-{floor}/run-{run + 1}.csv") as file:
+            times = [row.partition(",")[0] for row in file][1:]
+        start = 1 + run * (SAMPLES + 1)
+        assert len(times) == SAMPLES and float(times[-1]) == (start + SAMPLES - 1) / 500, (floor, run)
