@@ -12,6 +12,31 @@ SPEC.md is a short brief, so these were decided without the owner.
   those are. The other choice was to give up on a run when the adjacent taps are dead too.
 - **Should runs at different wind speeds be compared as measured?** Here they aren't. Loads are
   scaled to one dynamic pressure, so that a direction isn't the worst because the fan ran faster.
+  Without `--q` that's the first run's, even if that run is left out, so a first run with almost no
+  wind rounds every load to nothing. The other choice is the first run that's reduced.
+
+These can give a wrong load or direction with exit code 0:
+
+- **Do run numbers ever skip in a good log?** Here they may. So if a RUN row is lost or commented
+  out, its samples count in the run before it, with that run's direction, Q and tubing. If they
+  never skip, a gap could have the log refused.
+- **Does the scanner sample at a fixed rate, and wrap at a fixed width?** Here neither is assumed.
+  So if lost rows leave a sample with exactly the right number of values, some of them from a later
+  sample, it's taken for one instant. With a fixed rate, the gap in time would give it away.
+- **Can the log end with a marker?** Here it has none. So a log that stops just after a ZERO looks
+  complete, and the worst direction is chosen from the runs that it has.
+- **How short a blockage has to be caught?** Here it's 500 samples, or the whole of a shorter run.
+  The pressure that a shorter one traps counts as load. A lower `--stretch` catches it, but may
+  take a lull for a blockage.
+- **Should a saturated sensor give a notice?** Here its tap is covered for, like any dead tap. If a
+  real gust saturated it, that gust is missing from the peak, and only dead-taps.csv says why.
+
+These give up more than they might have to:
+
+- **Should one sample of all `NaN` cost its whole run?** Here it does, since it kills every tap. The
+  other choice is to reject just that sample.
+- **Should one time that's out of order cost the whole log?** Here it does. The other choice is to
+  reject both of the scans that disagree.
 
 ## Rules that must always hold
 1. A dead tap's area goes only to working neighbors on the same face.
@@ -24,16 +49,14 @@ SPEC.md is a short brief, so these were decided without the owner.
 7. Nothing is left out of the results without my being told.
 
 ## Other rules
-- Run numbers start from 1 or more, and have to rise. They may skip, so a RUN row that's lost without
-  a trace can't be noticed. Two runs may have the same direction, and both count.
+- Run numbers start from 1 or more, and have to rise. Two runs may have the same direction, and both
+  count.
 - A direction is only a label. Loads are always along the table's axes.
 - Times are rounded to a microsecond, start from 0 or more, and have to rise. If one doesn't, the
   log is refused, since either of the two could be the wrong one.
 - A log is also refused for a bad SENSORS or RUN row, a sample before the first RUN, or a rejected
   record that seems to have swallowed a RUN row. That's one with a word whose letters begin with
   RUN, a word with DIRECTION in it, or Q as a word, in either case.
-- Rows are never counted, only values. So if lost rows leave a sample with exactly the right number
-  of values, some of them from a later sample, that can't be noticed.
 - A zero or a sample with a value that isn't a number is rejected whole.
 - A last row with no line ending may have lost digits, so its record is rejected.
 - Each ZERO stands alone. Several in a row aren't averaged, and a sample uses the nearest on each side.
