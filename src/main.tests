@@ -32,6 +32,16 @@ fn refused(message: Str) -> CommandResult {
   CommandResult { exit_code: 2, stderr: "tap-reducer: {message}\n" }
 }
 
+const see_notices = "Some of the log was left out or not fully corrected: see notices.txt\n"
+
+// Checks that just these notices were given, in each of the places where they go.
+fn expect_notices(result: CommandResult, notices: [Text]) {
+  expect result.stderr == notices.map(notice => "tap-reducer: {notice}\n").join("")
+  expect read_file("out/notices.txt") == notices.map(notice => "{notice}\n").join("")
+  expect result.stdout.ends_with(see_notices) == not notices.is_empty()
+  expect result.exit_code == if notices.is_empty() { 0 } else { 1 }
+}
+
 test "the example gives each floor's records and worst direction" with scenarios {
   with_example(() => {
     expect run_command("taps log out") == CommandResult { stdout: example_summary }
@@ -87,8 +97,7 @@ test "none of a short or long sample's values reach the results" with scenarios 
   with_example(() => {
     text = example_log.replace("SAMPLE 2 ", "SAMPLE 1.5 400 400\n {rest}\nSAMPLE 2 ")
     notice = "line 9: sample rejected: it has {count} values, not 4\n"
-    stdout =
-      "{example_summary}Some of the log was left out or not fully corrected: see notices.txt\n"
+    stdout = "{example_summary}{see_notices}"
     expect reduce_text(text)
       == CommandResult { exit_code: 1, stdout, stderr: "tap-reducer: {notice}" }
     expect read_file("out/notices.txt") == notice
@@ -119,6 +128,65 @@ test "a run whose header lost its start isn't counted as the run before it" with
   with_example(() => {
     expect reduce_text(example_log.replace("RUN 2 DIREC", ""))
       == refused("line 13: this record seems to run into a damaged RUN header")
+  })
+}
+
+test "a log that skips a run number is reduced, with a notice" with scenarios {
+  third_run = """
+    RUN 3 DIRECTION 180 Q 100
+    SAMPLE 9 -21 -11 -31 -1
+    SAMPLE 10 -30 -25 -10 -30
+    SAMPLE 11 -9 -4 -39 -9
+    ZERO 12 12 12 12 12
+
+    """
+  with_example(() => {
+    result = reduce_text(example_log.replace("RUN 2", "# RUN 2") + third_run)
+    expect_notices(result, [
+      "run 3 follows run 1: if a RUN row was lost, its samples count in run 1",
+    ])
+    expect result.stdout == """
+      Worst direction for each floor, in N and N m, at a dynamic pressure of 100 Pa
+      floor  direction  run     force         fx         fy         mz
+          1          0    1  3.224903  -3.200000  -0.400000  -0.020000
+          2          0    1  3.794733   3.600000  -1.200000  -0.060000
+      {see_notices}
+      """
+  })
+}
+
+const three_taps = """
+  tap,face,floor,x,y,z,facing,area,sensor,changes
+  A,west,1,-1,0,1,180,1,1,
+  B,west,1,-1,0,2,180,1,2,
+  C,west,1,-1,0,3,180,1,3,
+  """
+
+test "the first run may have any number" with scenarios {
+  text = """
+    SENSORS 3 RANGE 500
+    ZERO 0 0 0 0
+    RUN 41 DIRECTION 0 Q 100
+    SAMPLE 1 10 20 30
+    SAMPLE 2 40 50 60
+    SAMPLE 3 10 20 30
+    RUN 42 DIRECTION 10 Q 100
+    SAMPLE 4 10 20 30
+    SAMPLE 5 50 60 70
+    SAMPLE 6 10 20 30
+    ZERO 7 0 0 0
+
+    """
+  with_example(() => {
+    write_file("taps", three_taps)
+    result = reduce_text(text)
+    expect_notices(result, [])
+    expect result.stdout == """
+      Worst direction for each floor, in N and N m, at a dynamic pressure of 100 Pa
+      floor  direction  run       force          fx        fy        mz
+          1         10   42  180.000000  180.000000  0.000000  0.000000
+
+      """
   })
 }
 
