@@ -190,6 +190,50 @@ test "the first run may have any number" with scenarios {
   })
 }
 
+// A run's rows for `three_taps`, in the seconds that follow `start`. It ends with a zero.
+fn run_rows(number: Int, start: Int, q: Int = 100, sample_count: Int = 3) -> Text {
+  var text = "RUN {number} DIRECTION 0 Q {q}\n"
+  for at in 1..=sample_count {
+    pressure = at % 2 * 30
+    text += "SAMPLE {start + at} {pressure} {pressure} {pressure}\n"
+  }
+
+  text + "ZERO {start + sample_count + 1} 0 0 0\n"
+}
+
+const three_sensors = "SENSORS 3 RANGE 500\nZERO 0 0 0 0\n"
+
+type Rise = Int where 1 <= it <= 3
+
+// How far a run's number is above the one before it, and whether the run is too short to reduce.
+data NextRun { rise: Rise, is_short: Bool }
+type NextRuns = List<NextRun> where it.size <= 5
+
+test "each gap in the run numbers gets one notice" (first: Rise, later: NextRuns) with scenarios {
+  var text = three_sensors + run_rows(first, 0), number = Int(first), gaps = List<Text>()
+  for at, run in later {
+    (earlier, next) = (number, number + run.rise)
+    text += run_rows(next, 10 * (at + 1), sample_count: if run.is_short { 0 } else { 3 })
+    if run.rise > 1 {
+      gaps.push(
+        "run {next} follows run {earlier}: if a RUN row was lost, its samples count in run {earlier}"
+      )
+    }
+
+    number = next
+  }
+
+  with_example(() => {
+    write_file("taps", three_taps)
+    result = reduce_text(text)
+    left_out = later.count(run => run.is_short)
+    notices = (read_file("out/notices.txt") else "").lines()
+    expect notices.filter(notice => not notice.contains("left out")).join("\n") == gaps.join("\n")
+    expect result.exit_code == if gaps.size + left_out == 0 { 0 } else { 1 }
+    expect read_file("out/runs.csv")?.lines().size == 2 + later.size - left_out
+  })
+}
+
 test "a log that was cut off in its last zero says what that cost" with scenarios {
   with_example(() => {
     result = reduce_text(example_log.trim_end())

@@ -73,6 +73,12 @@ pub type Study {
         == @runs.sum(run => run.sample_count) + @collector.waiting.sum(run => run.samples.size)
   }
 
+  // With no notice, no run number was skipped.
+  claim @intake.runs.last() == @progress.last_run
+  claim if @notices.is_empty() {
+    every at in 1..@intake.runs.size { @intake.runs[at] == @intake.runs[at - 1] + 1 }
+  }
+
   // A notice is never withdrawn.
   claim every method {
     old @notices.size <= @notices.size and identical(@notices[..old @notices.size], old @notices)
