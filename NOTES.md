@@ -17,9 +17,6 @@ SPEC.md is a short brief, so these were decided without the owner.
 
 These can give a wrong load or direction with exit code 0:
 
-- **Do run numbers ever skip in a good log?** Here they may. So if a RUN row is lost or commented
-  out, its samples count in the run before it, with that run's direction, Q and tubing. If they
-  never skip, a gap could have the log refused.
 - **Does the scanner sample at a fixed rate, and wrap at a fixed width?** Here neither is assumed.
   So if lost rows leave a sample with exactly the right number of values, some of them from a later
   sample, it's taken for one instant. With a fixed rate, the gap in time would give it away.
@@ -47,10 +44,13 @@ These give up more than they might have to:
 5. Each tap is read from the sensor that it was piped to during that run.
 6. The drift that a sensor's zeros show is never counted as load.
 7. Nothing is left out of the results without my being told.
+8. Exit code 0 means that no run number was skipped.
 
 ## Other rules
 - Run numbers start from 1 or more, and have to rise. Two runs may have the same direction, and both
   count.
+- A run whose number is more than one above that of the run before it gets one notice, even if either
+  is left out. The log is reduced as it stands.
 - A direction is only a label. Loads are always along the table's axes.
 - Times are rounded to a microsecond, start from 0 or more, and have to rise. If one doesn't, the
   log is refused, since either of the two could be the wrong one.

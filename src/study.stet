@@ -6,14 +6,19 @@ import ./reduce { DeadTap, Reduced }
 import ./runs { Collector }
 import ./scans { Scanner, Time }
 import ./taps { Tap }
+import ./tubing { RunNumber }
 
 // The table names a sensor that the log doesn't have.
 pub data NoSuchSensor { tap: Text, sensor: Int, sensor_count: Int }
 
 pub data RunSummary { header: Header, sample_count: Int, dead_taps: List<DeadTap> }
 
-// Something that was left out, or couldn't be corrected.
-pub type Notice = rejected(Text) | left_out(Header, reason: Text) | not_between_zeros(Header)
+// Something that was left out, may be missing, or couldn't be corrected.
+pub type Notice =
+  | rejected(Text)
+  | left_out(Header, reason: Text)
+  | not_between_zeros(Header)
+  | skipped_runs(earlier: RunNumber, later: RunNumber)
 
 fn title(header: Header) -> Text { "run {header.run} (direction {header.direction})" }
 
@@ -23,6 +28,8 @@ pub fn Notice.message(self) -> Text {
     :left_out(header, reason) => "{title(header)} left out: {reason}"
     :not_between_zeros(header) =>
       "{title(header)} isn't between two zeros, so some of its drift may remain"
+    :skipped_runs(earlier, later) =>
+      "run {later} follows run {earlier}: if a RUN row was lost, its samples count in run {earlier}"
   }
 }
 
@@ -45,6 +52,7 @@ pub type Study {
   // The dynamic pressure that all loads are scaled to. If none was chosen, it's the first run's.
   pub readonly target_q: F64?,
   pub readonly collector: Collector,
+  last_run: RunNumber? = none,
   pub readonly runs: List<RunSummary> = [],
   pub readonly peaks: List<Peak> = [],
   pub readonly notices: List<Notice> = [],
@@ -73,8 +81,9 @@ pub type Study {
         == @runs.sum(run => run.sample_count) + @collector.waiting.sum(run => run.samples.size)
   }
 
+  claim @last_run == @progress.last_run and @intake.runs.last() == @last_run
+
   // With no notice, no run number was skipped.
-  claim @intake.runs.last() == @progress.last_run
   claim if @notices.is_empty() {
     every at in 1..@intake.runs.size { @intake.runs[at] == @intake.runs[at - 1] + 1 }
   }
@@ -156,6 +165,15 @@ pub fn Study.add(edit self, take entry: Entry) {
     :scanner(_) | :rejected(_) => identical(@collector, old @collector)
   }
 
+  // A header gets a notice just if it skips a number, and then only one.
+  claim if old entry is :header(header) {
+    if old @last_run is some(earlier) and header.run > earlier + 1 {
+      identical(@notices, old @notices + [Notice.skipped_runs(earlier, header.run)])
+    } else {
+      identical(@notices, old @notices)
+    }
+  }
+
   // Unless one was chosen, loads are scaled to the first run's dynamic pressure.
   claim identical(
     @target_q,
@@ -171,6 +189,11 @@ pub fn Study.add(edit self, take entry: Entry) {
   match take entry {
     :scanner(scanner) => check_sensors(@model, scanner)
     :header(header) => {
+      if @last_run is some(earlier) and header.run - earlier > 1 {
+        @notices.push(:skipped_runs(earlier, header.run))
+      }
+
+      @last_run = header.run
       @target_q = @target_q else header.q
       @collector.start_run(header)
     }
