@@ -234,6 +234,46 @@ test "each gap in the run numbers gets one notice" (first: Rise, later: NextRuns
   })
 }
 
+test "a gust that saturates a sensor is covered for, with a notice" with scenarios {
+  with_example(() => {
+    result = reduce_text(example_log.replace("43  93", "43 500"))
+    expect_notices(result, ["run 1 (direction 0): tap W2 saturated, so a peak may be missing"])
+    expect result.stdout == """
+      Worst direction for each floor, in N and N m, at a dynamic pressure of 100 Pa
+      floor  direction  run     force         fx         fy         mz
+          1         90    2  3.577709  -3.200000   1.600000   0.080000
+          2          0    1  3.026549   3.000000  -0.400000  -0.020000
+      Covered for 2 dead taps: see dead-taps.csv
+      {see_notices}
+      """
+  })
+}
+
+test "a sensor that's broken, misses a reading or has no tap gets no notice" with scenarios {
+  text = """
+    SENSORS 4 RANGE 500
+    ZERO 0 0 0 0 0
+    RUN 1 DIRECTION 0 Q 100
+    SAMPLE 1 -500 20 30 0
+    SAMPLE 2 -500 50 NaN 500
+    SAMPLE 3 -500 20 30 0
+    ZERO 4 0 0 0 0
+
+    """
+  with_example(() => {
+    write_file("taps", three_taps)
+    result = reduce_text(text)
+    expect_notices(result, [])
+    expect result.stdout == """
+      Worst direction for each floor, in N and N m, at a dynamic pressure of 100 Pa
+      floor  direction  run       force          fx        fy        mz
+          1          0    1  150.000000  150.000000  0.000000  0.000000
+      Covered for 2 dead taps: see dead-taps.csv
+
+      """
+  })
+}
+
 test "a log that was cut off in its last zero says what that cost" with scenarios {
   with_example(() => {
     result = reduce_text(example_log.trim_end())
