@@ -274,6 +274,53 @@ test "a sensor that's broken, misses a reading or has no tap gets no notice" wit
   })
 }
 
+// What a sensor with a range of 500 Pa may write.
+table Reading | text: Str | kind: ReadingKind {
+  calm        | "0"       | :inside
+  nearly_full | "-499.99" | :inside
+  missing     | "NaN"     | :missing
+  top         | "500"     | :saturated
+  bottom      | "-500"    | :saturated
+  far_beyond  | "999999"  | :saturated
+}
+
+type ReadingKind = inside | missing | saturated
+
+// What sensors 2, 3 and 4 read in a run's samples, and in the zero after them.
+data DrawnRun { samples: [[Reading; 3]; 3], zero: [Reading; 3] }
+
+fn values_of(readings: [Reading]) -> Text { readings.map(reading => reading.text).join(" ") }
+
+test "a tap gets a notice just if it both saturates and reads normally in a run's samples" (
+  drawn: [DrawnRun; 2],
+) with scenarios {
+  // Tap A always works. B and C change sensors for run 2, and one sensor has no tap in each run.
+  model = three_taps.replace("1,2,", "1,2,2:4").replace("1,3,", "1,3,2:2")
+  piped = [[("B", 2), ("C", 3)], [("B", 4), ("C", 2)]]
+
+  var text = "SENSORS 4 RANGE 500\nZERO 0 0 0 0 0\n", notices = List<Text>()
+  for at, run in drawn {
+    title = "run {at + 1} (direction {at * 90})"
+    text += "RUN {at + 1} DIRECTION {at * 90} Q 100\n"
+    for i, sample in run.samples {
+      text += "SAMPLE {4 * at + i + 1} {i % 2 * 30} {values_of(sample)}\n"
+    }
+
+    text += "ZERO {4 * at + 4} 0 {values_of(run.zero)}\n"
+    for (tap, sensor) in piped[at] {
+      kinds = run.samples.map(sample => sample[sensor - 2].kind)
+      if kinds.has(:saturated) and kinds.has(:inside) {
+        notices.push("{title}: tap {tap} saturated, so a peak may be missing")
+      }
+    }
+  }
+
+  with_example(() => {
+    write_file("taps", model)
+    expect_notices(reduce_text(text), notices)
+  })
+}
+
 test "a log that was cut off in its last zero says what that cost" with scenarios {
   with_example(() => {
     result = reduce_text(example_log.trim_end())
