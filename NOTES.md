@@ -25,8 +25,6 @@ These can give a wrong load or direction with exit code 0:
 - **How short a blockage has to be caught?** Here it's 500 samples, or the whole of a shorter run.
   The pressure that a shorter one traps counts as load. A lower `--stretch` catches it, but may
   take a lull for a blockage.
-- **Should a saturated sensor give a notice?** Here its tap is covered for, like any dead tap. If a
-  real gust saturated it, that gust is missing from the peak, and only dead-taps.csv says why.
 
 These give up more than they might have to:
 
@@ -44,7 +42,8 @@ These give up more than they might have to:
 5. Each tap is read from the sensor that it was piped to during that run.
 6. The drift that a sensor's zeros show is never counted as load.
 7. Nothing is left out of the results without my being told.
-8. Exit code 0 means that no run number was skipped.
+8. Exit code 0 means that no run number was skipped, and no tap both saturated and read normally in a
+   run's samples.
 
 ## Other rules
 - Run numbers start from 1 or more, and have to rise. Two runs may have the same direction, and both

@@ -121,15 +121,16 @@ fn has_zero_jump(run: Run, column: Int, limits: Limits) -> Bool {
 }
 
 fn has_gap(scans: [Scan], column: Int) -> Bool {
-  scans.any(scan => scan.pressures[column].is_nan())
+  scans.any(scan => not scan.pressures[column].is_finite())
 }
 
 // Returns why a sensor can't be trusted during a run, or none if it's working.
 pub fn fault_of(run: Run, sensor: Sensor, limits: Limits) -> Fault? {
   require run.samples.size >= fewest_samples
   claim result != :off
-  claim (result == :out_of_range)
-    == any scan in run.zeros + run.samples { (scan.pressures.get(sensor - 1) else 0.0).is_nan() }
+  claim (result == :out_of_range) == any scan in run.zeros + run.samples {
+    not (scan.pressures.get(sensor - 1) else 0.0).is_finite()
+  }
 
   // A working sensor's zero never moves by more than the limit.
   claim if result is none {
@@ -144,4 +145,20 @@ pub fn fault_of(run: Run, sensor: Sensor, limits: Limits) -> Fault? {
   if has_flat_stretch(run, column, limits) { return :flat }
   if has_zero_jump(run, column, limits) { return :zero_jumped }
   none
+}
+
+// Whether a gust may have gone beyond the sensor's range. One that never reads inside it is just
+// broken.
+pub fn has_saturated(samples: [Scan], sensor: Sensor) -> Bool {
+  claim result == saturates_at_times(samples, sensor)
+
+  samples.any(sample => sample.pressures[sensor - 1] == scans.saturated)
+    and samples.any(sample => sample.pressures[sensor - 1].is_finite())
+}
+
+pub spec fn saturates_at_times(samples: [Scan], sensor: Sensor) -> Bool {
+  any gust in samples { gust.pressures.get(sensor - 1) == scans.saturated }
+    and any calm in samples {
+      calm.pressures.get(sensor - 1) is some(pressure) and pressure.is_finite()
+    }
 }

@@ -140,8 +140,9 @@ test "a run's last samples are flat only if they fill a stretch" {
 }
 
 test "one lost reading, in a sample or a zero, kills the tap" {
-  expect judge([40.0, 55.0, 30.0, F64.nan()]) == :out_of_range
-  expect judge(gusts, zeros: [0.0, F64.nan()]) == :out_of_range
+  lost = each(F64.nan(), scans.saturated)
+  expect judge([40.0, 55.0, 30.0, lost]) == :out_of_range
+  expect judge(gusts, zeros: [0.0, lost]) == :out_of_range
 }
 
 test "a zero that jumps isn't taken for drift" {

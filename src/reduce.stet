@@ -27,6 +27,9 @@ pub data Reduced {
   sample_count: Int,
   dead_taps: List<DeadTap>,
 
+  // The names of the dead taps that may have lost a peak by saturating, in the table's order.
+  saturated_taps: List<Text>,
+
   // From the lowest floor up. Every record has a load for each sample.
   records: List<FloorRecord>,
   workings: ProofOnly<Workings>,
@@ -80,6 +83,11 @@ spec fn Workings.is_told_by(self, dead_taps: [DeadTap]) -> Bool {
     }
 }
 
+spec fn saturates_in(run: Run, tap: Tap) -> Bool {
+  tap.tube.sensor_in(run.header.run) is some(sensor)
+    and health.saturates_at_times(run.samples, sensor)
+}
+
 pub spec fn Reduced.comes_from(
   self,
   model: [Tap],
@@ -95,6 +103,7 @@ pub spec fn Reduced.comes_from(
     and @workings.has_no_drift(run)
     and @workings.gives(@records, model, target_q / run.header.q)
     and @workings.is_told_by(@dead_taps)
+    and @saturated_taps == model.filter(tap => saturates_in(run, tap)).map(tap => tap.name)
 }
 
 // Loads are scaled to what they'd be at the dynamic pressure `target_q`.
@@ -141,6 +150,18 @@ pub fn reduce(model: [Tap], take run: Run, limits: Limits, target_q: F64) -> Red
     fail LeftOut { reason: "every tap on face {model[dead.tap].face} is dead" }
   }
 
+  var saturated_taps = List<Text>()
+  for at, tap in model {
+    invariant saturated_taps
+      == model[..at].filter(each => saturates_in(run, each)).map(each => each.name)
+
+    if faults[at] == :out_of_range
+        and sensors[at] is some(sensor)
+        and health.has_saturated(run.samples, sensor) {
+      saturated_taps.push(tap.name)
+    }
+  }
+
   runs.remove_drift(edit run.samples, run.zeros)
   var records = List<FloorRecord>()
   for number in taps.floors(model) {
@@ -166,6 +187,7 @@ pub fn reduce(model: [Tap], take run: Run, limits: Limits, target_q: F64) -> Red
     header: run.header,
     sample_count: run.samples.size,
     dead_taps,
+    saturated_taps,
     records,
     workings: proof_only(workings),
   }

@@ -8,8 +8,11 @@ pub type SensorCount = Int where it >= 1
 // `range` is the pressure, in pascals, at which the sensors saturate.
 pub data Scanner { sensor_count: SensorCount, range: F64 }
 
-// Pressures are in pascals, in the order of the sensors. One that can't be trusted is NaN, so that
-// whatever is computed from it is NaN too.
+// Stands for a reading that reached the range, on either side.
+pub const saturated = F64.infinity()
+
+// Pressures are in pascals, in the order of the sensors. One that can't be trusted is `saturated`,
+// or NaN if there was no reading, so that nothing that's computed from it is finite.
 pub data Scan { time: Time, pressures: List<F64> }
 
 pub spec fn are_in_order(scans: [Scan]) -> Bool {
@@ -36,14 +39,14 @@ fn Scanner.read_pressure(self, word: [u8]) -> F64? {
   // A reading is kept as it was written, unless the sensor had saturated.
   claim if word.to_float() is some(written) {
     result is some(kept)
-      and if -@range < written < @range { identical(kept, written) } else { kept.is_nan() }
+      and if -@range < written < @range { identical(kept, written) } else { kept == saturated }
   } else {
     (result is not none) == word.equals_no_case_ascii("nan") and (result else F64.nan()).is_nan()
   }
 
   pressure = word.to_float()
     else return if word.equals_no_case_ascii("nan") { F64.nan() } else { none }
-  if pressure.abs() < @range { pressure } else { F64.nan() }
+  if pressure.abs() < @range { pressure } else { saturated }
 }
 
 // Whether this is a time, and then exactly one readable value for each sensor.

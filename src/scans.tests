@@ -20,6 +20,9 @@ test "a scan with something that isn't a number is rejected" {
 }
 
 test "a saturated or missing reading spoils only its own sensor" {
-  scan = scanner.read_scan("0 499.9 {each("500", "-500", "999999", "NaN", "nan")} 3")
+  expect scanner.read_scan("0 499.9 {each("500", "-500", "999999")} 3").pressures
+    == [499.9, saturated, 3.0]
+
+  scan = scanner.read_scan("0 499.9 {each("NaN", "nan")} 3")
   expect scan.pressures.map(pressure => pressure.is_nan()) == [false, true, false]
 }

@@ -19,6 +19,7 @@ pub type Notice =
   | left_out(Header, reason: Text)
   | not_between_zeros(Header)
   | skipped_runs(earlier: RunNumber, later: RunNumber)
+  | saturated(Header, tap: Text)
 
 fn title(header: Header) -> Text { "run {header.run} (direction {header.direction})" }
 
@@ -30,6 +31,7 @@ pub fn Notice.message(self) -> Text {
       "{title(header)} isn't between two zeros, so some of its drift may remain"
     :skipped_runs(earlier, later) =>
       "run {later} follows run {earlier}: if a RUN row was lost, its samples count in run {earlier}"
+    :saturated(header, tap) => "{title(header)}: tap {tap} saturated, so a peak may be missing"
   }
 }
 
@@ -86,6 +88,15 @@ pub type Study {
   // With no notice, no run number was skipped.
   claim if @notices.is_empty() {
     every at in 1..@intake.runs.size { @intake.runs[at] == @intake.runs[at - 1] + 1 }
+  }
+
+  // No tap saturates in a reduced run without a notice.
+  claim every reduced in @reductions {
+    every tap in reduced.saturated_taps {
+      any notice in @notices {
+        notice is :saturated(header, told) and header.run == reduced.header.run and told == tap
+      }
+    }
   }
 
   // A notice is never withdrawn.
@@ -246,6 +257,7 @@ pub fn Study.reduce_next(edit self, log_has_ended: Bool) -> Reduced? {
       continue
     }
 
+    @notices.append(reduced.saturated_taps.map(tap => Notice.saturated(header, tap)))
     if not is_between_zeros { @notices.push(:not_between_zeros(header)) }
 
     @runs.push(RunSummary {

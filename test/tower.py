@@ -150,7 +150,12 @@ def main():
     command = [os.environ["PROGRAM"], "--q", str(TARGET_Q), "--stretch", "40", "taps.csv", "-", "out"]
     result = subprocess.run(command, input=log, text=True, capture_output=True)
     assert result.returncode == 1, result.stderr
-    assert result.stderr.count("sample rejected") == result.stderr.count("\n") == damaged > 0
+    notices = result.stderr.splitlines()
+    assert sum("sample rejected" in notice for notice in notices) == damaged > 0
+    saturated = [f"tap-reducer: run {run} (direction {22.5 * run:g}): "
+                 f"tap {tap['tap']} saturated, so a peak may be missing"
+                 for run in RUNS for tap in taps if faults[run].get(tap["tap"]) == "out_of_range"]
+    assert [notice for notice in notices if "sample rejected" not in notice] == saturated != []
 
     peaks, worst, covers = read_rows("peaks.csv"), read_rows("worst.csv"), read_rows("dead-taps.csv")
     for floor in FLOORS:
