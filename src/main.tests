@@ -375,6 +375,60 @@ test "the results say what each run's Q was, and what it was scaled to" with sce
   })
 }
 
+test "a first run with the fan off doesn't turn the loads to zero" with scenarios {
+  (_, some(from_second_zero)) = example_log.cut_text("ZERO 4") else panic("it's in the example")
+  fan_off = """
+    SENSORS 4 RANGE 500
+    ZERO 0 0 0 0 0
+    RUN 1 DIRECTION 0 Q 0.00001
+    SAMPLE 1 1 1 1 1
+    SAMPLE 2 2 2 2 2
+    SAMPLE 3 3 3 3 3
+    """
+  with_example(() => {
+    result = reduce_text("{fan_off}\nZERO 4{from_second_zero}")
+    expect_notices(result, ["run 1 (direction 0) left out: every tap on face west is dead"])
+    expect result.stdout == """
+      Worst direction for each floor, in N and N m, at a dynamic pressure of 100 Pa
+      floor  direction  run     force         fx        fy        mz
+          1         90    2  3.577709  -3.200000  1.600000  0.080000
+          2         90    2  2.236068  -2.000000  1.000000  0.050000
+      Covered for 1 dead tap: see dead-taps.csv
+      {see_notices}
+      """
+  })
+}
+
+test "loads are scaled to the Q of the first run that's reduced" with scenarios {
+  text = """
+    SENSORS 3 RANGE 500
+    ZERO 0 0 0 0
+    RUN 1 DIRECTION 0 Q 20
+    SAMPLE 0.5 1 2 3
+    RUN 2 DIRECTION 0 Q 50
+    SAMPLE 1 10 20 30
+    SAMPLE 2 40 50 60
+    SAMPLE 3 10 20 30
+    RUN 3 DIRECTION 10 Q 100
+    SAMPLE 4 10 20 30
+    SAMPLE 5 100 110 120
+    SAMPLE 6 10 20 30
+    ZERO 7 0 0 0
+
+    """
+  with_example(() => {
+    write_file("taps", three_taps)
+    result = reduce_text(text)
+    expect_notices(result, ["run 1 (direction 0) left out: it has fewer than 3 samples"])
+    expect result.stdout == """
+      Worst direction for each floor, in N and N m, at a dynamic pressure of 50 Pa
+      floor  direction  run       force          fx        fy        mz
+          1         10    3  165.000000  165.000000  0.000000  0.000000
+      {see_notices}
+      """
+  })
+}
+
 test "--q scales the loads" with scenarios {
   with_example(() => {
     expect reduce_text(example_log, "--q 400").stdout.contains("14.310835  -12.800000   6.400000")
