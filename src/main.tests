@@ -191,10 +191,10 @@ test "the first run may have any number" with scenarios {
 }
 
 // A run's rows for `three_taps`, in the seconds that follow `start`. It ends with a zero.
-fn run_rows(number: Int, start: Int, q: Int = 100, sample_count: Int = 3) -> Text {
+fn run_rows(number: Int, start: Int, q: Int = 100, sample_count: Int = 3, gust: Int = 30) -> Text {
   var text = "RUN {number} DIRECTION 0 Q {q}\n"
   for at in 1..=sample_count {
-    pressure = at % 2 * 30
+    pressure = at % 2 * gust
     text += "SAMPLE {start + at} {pressure} {pressure} {pressure}\n"
   }
 
@@ -426,6 +426,42 @@ test "loads are scaled to the Q of the first run that's reduced" with scenarios 
           1         10    3  165.000000  165.000000  0.000000  0.000000
       {see_notices}
       """
+  })
+}
+
+// A good run, or one of the reasons to leave a run out.
+table Fate  | sample_count: Int | gust: Int {
+  good      | 3                 | 30
+  too_short | 2                 | 30
+  dead_face | 3                 | 0
+  too_large | 3                 | 100_000_000_000_000
+}
+
+type WindQ = Int where 20 <= it <= 200
+data FatedRun { fate: Fate, q: WindQ }
+
+test "runs that are left out change neither the Q nor the loads" (
+  drawn: [FatedRun; 4],
+  chosen: WindQ?,
+) with scenarios {
+  first_good = drawn.first_where(run => run.fate is :good) else return
+  var whole = three_sensors.replace("500", "1e15"), just_good = copy whole
+  for at, run in drawn {
+    rows = run_rows(at + 1, 10 * at, run.q, run.fate.sample_count, run.fate.gust)
+    whole += rows
+    if run.fate is :good { just_good += rows }
+  }
+
+  options = if chosen is some(q) { "--q {q}" } else { "" }
+  with_example(() => {
+    write_file("taps", three_taps)
+    result = reduce_text(whole, options)
+    expect result.stdout.contains("at a dynamic pressure of {chosen else first_good.q} Pa\n")
+
+    _ = run_command("{options} taps - just-good", input: just_good)
+    for name in ["runs.csv", "peaks.csv", "worst.csv"] {
+      expect read_file("out/{name}") == read_file("just-good/{name}")
+    }
   })
 }
 

@@ -104,6 +104,16 @@ pub type Study {
     old @notices.size <= @notices.size and identical(@notices[..old @notices.size], old @notices)
   }
 
+  // Only a run that was reduced can set the Q, and only the first, and only if none was chosen.
+  claim @runs.is_empty() or @target_q is not none
+  claim every method {
+    if old @target_q is none and @runs.first() is some(first) {
+      identical(@target_q, some(first.header.q))
+    } else {
+      identical(@target_q, old @target_q)
+    }
+  }
+
   // Each reduced run is summed up, and its peaks are kept.
   claim @runs.size == @reductions.size and every at, run in @runs {
     identical(run.header, @reductions[at].header)
