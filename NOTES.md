@@ -12,8 +12,6 @@ SPEC.md is a short brief, so these were decided without the owner.
   those are. The other choice was to give up on a run when the adjacent taps are dead too.
 - **Should runs at different wind speeds be compared as measured?** Here they aren't. Loads are
   scaled to one dynamic pressure, so that a direction isn't the worst because the fan ran faster.
-  Without `--q` that's the first run's, even if that run is left out, so a first run with almost no
-  wind rounds every load to nothing. The other choice is the first run that's reduced.
 
 These can give a wrong load or direction with exit code 0:
 
@@ -44,6 +42,7 @@ These give up more than they might have to:
 7. Nothing is left out of the results without my being told.
 8. Exit code 0 means that no run number was skipped, and no tap both saturated and read normally in a
    run's samples.
+9. A run that's left out never sets the Q that loads are scaled to.
 
 ## Other rules
 - Run numbers start from 1 or more, and have to rise. Two runs may have the same direction, and both

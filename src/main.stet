@@ -18,7 +18,7 @@ data Options {
   table: cli.File,              // the tap table, as CSV
   log: cli.FileOrDash,          // the log, or - for standard input
   out: cli.File,                // a new folder for the results
-  q: Positive?,                 // scale loads to this dynamic pressure, in place of the first run's
+  q: Positive?,                 // scale loads to this dynamic pressure, not the first reduced run's
   flat_below: Positive = 0.01,  // a tap is dead if it fluctuates by less than this part of Q
   stretch: Stretch = 500,       // look for flat taps in stretches of this many samples
   max_drift: Positive = 0.2,    // a tap is dead if its zero moves by more than this part of Q

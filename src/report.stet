@@ -72,7 +72,7 @@ pub fn summary_files(study: Study) -> List<(Text, Text)> {
 }
 
 fn scaled_q(study: Study) -> F64 {
-  study.target_q else panic("a study with results has had a header")
+  study.target_q else panic("a study with results has reduced a run")
 }
 
 // Keeps the table from being read as the whole story when it isn't.

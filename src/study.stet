@@ -51,7 +51,8 @@ pub type Study {
   pub readonly model: List<Tap>,
   limits: Limits,
 
-  // The dynamic pressure that all loads are scaled to. If none was chosen, it's the first run's.
+  // The dynamic pressure that all loads are scaled to. If none was chosen, it's that of the first
+  // run that's reduced.
   pub readonly target_q: F64?,
   pub readonly collector: Collector,
   last_run: RunNumber? = none,
@@ -148,7 +149,7 @@ pub spec fn Study.is_new(self) -> Bool {
 
 pub fn Study.new(take model: List<Tap>, limits: Limits, target_q: F64?) -> Study {
   proved require taps.never_clash(model)
-  claim result.is_new()
+  claim result.is_new() and identical(result.target_q, target_q)
 
   Study { model, limits, target_q, collector: Collector.new() }
 }
@@ -195,16 +196,6 @@ pub fn Study.add(edit self, take entry: Entry) {
     }
   }
 
-  // Unless one was chosen, loads are scaled to the first run's dynamic pressure.
-  claim identical(
-    @target_q,
-    if old entry is :header(header) and old @target_q is none {
-      some(header.q)
-    } else {
-      old @target_q
-    },
-  )
-
   spec progress = @progress.after(entry)
   spec intake = @intake.after(entry)
   match take entry {
@@ -215,7 +206,6 @@ pub fn Study.add(edit self, take entry: Entry) {
       }
 
       @last_run = header.run
-      @target_q = @target_q else header.q
       @collector.start_run(header)
     }
     :zero(scan) => @collector.add_zero(scan)
@@ -230,7 +220,6 @@ pub fn Study.add(edit self, take entry: Entry) {
 // Reduces the next run that has finished, passing over any that have to be left out.
 pub fn Study.reduce_next(edit self, log_has_ended: Bool) -> Reduced? {
   claim identical(@progress, old @progress) and @intake == old @intake
-  claim identical(@target_q, old @target_q)
   claim identical(
     @reductions,
     if result is some(reduced) { old @reductions + [reduced] } else { old @reductions },
@@ -261,12 +250,13 @@ pub fn Study.reduce_next(edit self, log_has_ended: Bool) -> Reduced? {
     run = try @collector.take_finished(log_has_ended)
     header = run.header
     is_between_zeros = run.is_between_zeros()
-    target_q = @target_q else panic("the first header sets it")
+    target_q = @target_q else header.q
     reduced = reduce.reduce(@model, run, @limits, target_q) catch left_out {
       @notices.push(:left_out(header, left_out.reason))
       continue
     }
 
+    @target_q = target_q
     @notices.append(reduced.saturated_taps.map(tap => Notice.saturated(header, tap)))
     if not is_between_zeros { @notices.push(:not_between_zeros(header)) }
 
