@@ -113,6 +113,29 @@ test "a sample that a scanner's warning broke into costs only that sample" with 
   })
 }
 
+test "a blank scan costs only itself" with scenarios {
+  (next, blank, notice) = each(
+    ("ZERO 4", "SAMPLE 3.5 NaN NaN\n NaN NaN", "line 13: sample rejected: every value is NaN"),
+    ("RUN 2", "ZERO 4.5 NaN NaN NaN NaN", "line 15: zero rejected: every value is NaN"),
+  )
+
+  with_example(() => {
+    result = reduce_text(example_log.replace(next, "{blank}\n{next}"))
+    expect_notices(result, [notice])
+    expect result.stdout == "{example_summary}{see_notices}"
+  })
+}
+
+test "a scan with any number is taken in, even a saturated one with no tap" with scenarios {
+  scan = "{each("SAMPLE", "ZERO")} 3.5 NaN NaN NaN {each("7", "500", "-500")}"
+  with_example(() => {
+    write_file("taps", example_taps.replace("0.02,4,", "0.02,off,"))
+    expect_notices(reduce_text(example_log.replace("ZERO 4", "{scan}\nZERO 4")), [
+      "run 1 (direction 0) left out: every tap on face west is dead",
+    ])
+  })
+}
+
 test "a run with a dead face is left out, and the others are still reduced" with scenarios {
   with_example(() => {
     result = reduce_text(example_log.replace("SAMPLE 6 -74  86", "SAMPLE 6 -74 NaN"))
