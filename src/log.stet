@@ -88,6 +88,7 @@ pub spec fn Progress.after(self, entry: Entry) -> Progress {
 spec fn Progress.allows_scan(self, scan: Scan) -> Bool {
   @scanner is some(scanner)
     and scan.pressures.size == scanner.sensor_count
+    and not scans.is_blank(scan)
     and (@last_time is not some(last) or last < scan.time)
 }
 

@@ -126,6 +126,42 @@ test "a blank scan costs only itself" with scenarios {
   })
 }
 
+// A blank scan may come before any of the example's 10 records that follow SENSORS, or at its end.
+type Place = Int where 0 <= it <= 10
+type Tenths = Int where 0 <= it <= 90
+data Blank { place: Place, is_zero: Bool, time: Tenths, wraps: Bool }
+type Blanks = List<Blank> where it.size <= 5
+
+test "blank scans change no result, wherever they are and whatever their times" (blanks: Blanks)
+    with scenarios {
+  var text = "", notices = List<Text>(), place = 0
+  for row in example_log.lines() + [""] {
+    if row.is_empty() or ["ZERO", "RUN", "SAMPLE"].any(keyword => row.starts_with(keyword)) {
+      for blank in blanks.filter(each => each.place == place) {
+        keyword = if blank.is_zero { "ZERO" } else { "SAMPLE" }
+        line = text.count("\n") + 1
+        notices.push("line {line}: {keyword.lower_ascii()} rejected: every value is NaN")
+        gap = if blank.wraps { "\n" } else { " " }
+        text += "{keyword} {F64(blank.time) / 10.0} NaN nan{gap}NAN NaN\n"
+      }
+
+      place += 1
+    }
+
+    text += "{row}\n"
+  }
+
+  expect notices.size == blanks.size
+  with_example(() => {
+    expect_notices(reduce_text(text), notices)
+    expect run_command("taps log plain").exit_code == 0
+    records = ["1/run-1", "1/run-2", "2/run-1", "2/run-2"].map(name => "floor-{name}")
+    for name in records + ["peaks", "worst", "runs", "dead-taps"] {
+      expect read_file("out/{name}.csv") == read_file("plain/{name}.csv")
+    }
+  })
+}
+
 test "a scan with any number is taken in, even a saturated one with no tap" with scenarios {
   scan = "{each("SAMPLE", "ZERO")} 3.5 NaN NaN NaN {each("7", "500", "-500")}"
   with_example(() => {

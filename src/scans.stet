@@ -15,6 +15,11 @@ pub const saturated = F64.infinity()
 // or NaN if there was no reading, so that nothing that's computed from it is finite.
 pub data Scan { time: Time, pressures: List<F64> }
 
+// The scanner dropped this frame. If it were used, it would kill every tap.
+pub spec fn is_blank(scan: Scan) -> Bool {
+  every pressure in scan.pressures { pressure.is_nan() }
+}
+
 pub spec fn are_in_order(scans: [Scan]) -> Bool {
   every i in 0..scans.size {
     every j in 0..i { scans[j].time < scans[i].time }
