@@ -26,8 +26,6 @@ These can give a wrong load or direction with exit code 0:
 
 These give up more than they might have to:
 
-- **Should one sample of all `NaN` cost its whole run?** Here it does, since it kills every tap. The
-  other choice is to reject just that sample.
 - **Should one time that's out of order cost the whole log?** Here it does. The other choice is to
   reject both of the scans that disagree.
 
@@ -43,6 +41,7 @@ These give up more than they might have to:
 8. Exit code 0 means that no run number was skipped, and no tap both saturated and read normally in a
    run's samples.
 9. A run that's left out never sets the Q that loads are scaled to.
+10. A blank scan changes no load: the loads are those of the log without it.
 
 ## Other rules
 - Run numbers start from 1 or more, and have to rise. Two runs may have the same direction, and both
@@ -56,6 +55,7 @@ These give up more than they might have to:
   record that seems to have swallowed a RUN row. That's one with a word whose letters begin with
   RUN, a word with DIRECTION in it, or Q as a word, in either case.
 - A zero or a sample with a value that isn't a number is rejected whole.
+- A blank scan is only rejected, even if its time is out of order or it comes before the first RUN.
 - A last row with no line ending may have lost digits, so its record is rejected.
 - Each ZERO stands alone. Several in a row aren't averaged, and a sample uses the nearest on each side.
 - A sample with a zero on only one side uses that zero as it is, and its run gets a notice.

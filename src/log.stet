@@ -258,7 +258,8 @@ fn Progress.accept_header(edit self, record: Record) -> Header {
 }
 
 fn Progress.accept_scan(edit self, record: Record, scanner: Scanner) -> Entry {
-  if record.kind is :sample and @last_run is none {
+  // A blank sample has nothing to misplace, so it's only rejected.
+  if record.kind is :sample and @last_run is none and not scanner.finds_blank(record.body) {
     fail record.error("a sample comes before the first RUN header")
   }
 

@@ -26,13 +26,14 @@ pub spec fn are_in_order(scans: [Scan]) -> Bool {
   }
 }
 
-pub type Defect = wrong_count(found: Int, expected: Int) | bad_time | bad_value(sensor: Int)
+pub type Defect = wrong_count(found: Int, expected: Int) | bad_time | bad_value(sensor: Int) | blank
 
 pub fn Defect.message(self) -> Text {
   match self {
     :wrong_count(found, expected) => "it has {found.with_noun("value", "values")}, not {expected}"
     :bad_time => "its time isn't a number of seconds from 0 up"
     :bad_value(sensor) => "value {sensor} isn't a number"
+    :blank => "every value is NaN"
   }
 }
 
@@ -54,13 +55,14 @@ fn Scanner.read_pressure(self, word: [u8]) -> F64? {
   if pressure.abs() < @range { pressure } else { saturated }
 }
 
-// Whether this is a time, and then exactly one readable value for each sensor.
+// Whether this is a time, and then exactly one readable value for each sensor, not all of them NaN.
 pub spec fn Scanner.can_read(self, body: [u8]) -> Bool {
   opaque
   words = body.word_list()
   words.size - 1 == @sensor_count
     and read_time(words[0]) is not none
     and every i in 1..words.size { @read_pressure(words[i]) is not none }
+    and any i in 1..words.size { words[i].to_float() is not none }
 }
 
 // Each sensor has the value that was written in its own place.
@@ -80,7 +82,7 @@ pub fn Scanner.read_scan(self, body: [u8]) -> Scan {
   claim if body.words().list().size - 1 != @sensor_count { fails }
   claim succeeds == @can_read(body)  // No good scan is lost.
   claim if succeeds {
-    result.pressures.size == @sensor_count and @reads_as(body, result)
+    result.pressures.size == @sensor_count and @reads_as(body, result) and not is_blank(result)
   }
 
   words = body.words().list()
@@ -94,5 +96,12 @@ pub fn Scanner.read_scan(self, body: [u8]) -> Scan {
     pressures.push(@read_pressure(words[sensor]) else fail Defect.bad_value(sensor))
   }
 
+  if pressures.all(pressure => pressure.is_nan()) { fail Defect.blank }
+
   Scan { time, pressures }
+}
+
+pub fn Scanner.finds_blank(self, body: [u8]) -> Bool {
+  _ = @read_scan(body) catch defect { return defect is :blank }
+  false
 }
