@@ -1,33 +1,11 @@
 # Notes
 
 ## Open questions
-SPEC.md is a short brief, so these were decided without the owner.
-
-- **What do the real files look like?** The brief gives no formats. The log and the tap table are
-  this program's own, so a real scanner's log may need converting.
-- **What makes a direction the worst?** Here it's the largest horizontal force on the floor at any
-  one instant. The peaks along each axis, and in twist, are given too. They're the peaks that were
-  seen, with no statistical fit.
-- **Which taps are neighbors?** Here they're the nearest working taps on the face, however far away
-  those are. The other choice was to give up on a run when the adjacent taps are dead too.
-- **Should runs at different wind speeds be compared as measured?** Here they aren't. Loads are
-  scaled to one dynamic pressure, so that a direction isn't the worst because the fan ran faster.
-
-These can give a wrong load or direction with exit code 0:
-
-- **Does the scanner sample at a fixed rate, and wrap at a fixed width?** Here neither is assumed.
-  So if lost rows leave a sample with exactly the right number of values, some of them from a later
-  sample, it's taken for one instant. With a fixed rate, the gap in time would give it away.
-- **Can the log end with a marker?** Here it has none. So a log that stops just after a ZERO looks
-  complete, and the worst direction is chosen from the runs that it has.
-- **How short a blockage has to be caught?** Here it's 500 samples, or the whole of a shorter run.
-  The pressure that a shorter one traps counts as load. A lower `--stretch` catches it, but may
-  take a lull for a blockage.
-
-These give up more than they might have to:
-
-- **Should one time that's out of order cost the whole log?** Here it does. The other choice is to
-  reject both of the scans that disagree.
+- **Should a misplaced blank scan have the log refused?** Here it doesn't, since rule 10 comes first.
+  It's only rejected, even if its time is out of order or it's a sample before the first RUN.
+- **Should a run with almost no wind always be left out?** Here there's no least Q. If the sensors'
+  noise passes for gusts and their zeros hold still, a fan-off run is reduced like any other. If
+  it's the first, it then sets the Q for all loads, and if it isn't, its noise is scaled up.
 
 ## Rules that must always hold
 1. A dead tap's area goes only to working neighbors on the same face.
@@ -50,12 +28,11 @@ These give up more than they might have to:
   is left out. The log is reduced as it stands.
 - A direction is only a label. Loads are always along the table's axes.
 - Times are rounded to a microsecond, start from 0 or more, and have to rise. If one doesn't, the
-  log is refused, since either of the two could be the wrong one.
-- A log is also refused for a bad SENSORS or RUN row, a sample before the first RUN, or a rejected
-  record that seems to have swallowed a RUN row. That's one with a word whose letters begin with
-  RUN, a word with DIRECTION in it, or Q as a word, in either case.
+  log is refused, since either of the two could be the wrong one. A rejected scan's time is ignored.
+- A log is also refused for a bad SENSORS or RUN row, a sample before the first RUN that isn't blank,
+  or a rejected record that seems to have swallowed a RUN row. That's one with a word whose letters
+  begin with RUN, a word with DIRECTION in it, or Q as a word, in either case.
 - A zero or a sample with a value that isn't a number is rejected whole.
-- A blank scan is only rejected, even if its time is out of order or it comes before the first RUN.
 - A last row with no line ending may have lost digits, so its record is rejected.
 - Each ZERO stands alone. Several in a row aren't averaged, and a sample uses the nearest on each side.
 - A sample with a zero on only one side uses that zero as it is, and its run gets a notice.
@@ -66,4 +43,6 @@ These give up more than they might have to:
 - Positions are rounded to 0.01 mm, and must be within 2,000 m of the origin along each axis. Areas
   are never rounded. Every tap is on a vertical wall, so there are no roof loads.
 - Face names have to match exactly, so `North` and `north` are two faces.
+- A floor's worst direction is the one with the largest horizontal force at any one instant. Peaks
+  are those that were seen, with no statistical fit.
 - Loads are rounded to six places, and a tie for a peak or the worst direction goes to the earliest.
