@@ -1,11 +1,7 @@
 # Notes
 
 ## Open questions
-- **Should a misplaced blank scan have the log refused?** Here it doesn't, since rule 10 comes first.
-  It's only rejected, even if its time is out of order or it's a sample before the first RUN.
-- **Should a run with almost no wind always be left out?** Here there's no least Q. If the sensors'
-  noise passes for gusts and their zeros hold still, a fan-off run is reduced like any other. If
-  it's the first, it then sets the Q for all loads, and if it isn't, its noise is scaled up.
+None.
 
 ## Rules that must always hold
 1. A dead tap's area goes only to working neighbors on the same face.
@@ -20,6 +16,10 @@
    run's samples.
 9. A run that's left out never sets the Q that loads are scaled to.
 10. A blank scan changes no load: the loads are those of the log without it.
+11. No wall is lost or counted twice. At every sample, but for rounding, the floors' `fx`, `fy` and
+    `mz` add up to the base's, and to what they add up to without `--floors`.
+12. Each peak of a total comes from one instant, and no instant had a worse one. A load case is that
+    same instant on every floor.
 
 ## Other rules
 - Run numbers start from 1 or more, and have to rise. Two runs may have the same direction, and both
@@ -33,11 +33,16 @@
   or a rejected record that seems to have swallowed a RUN row. That's one with a word whose letters
   begin with RUN, a word with DIRECTION in it, or Q as a word, in either case.
 - A zero or a sample with a value that isn't a number is rejected whole.
+- A misplaced blank scan is only rejected, even if its time is out of order or it's a sample before
+  the first RUN.
+- There's no least Q, so a run is never left out just for having little wind.
 - A last row with no line ending may have lost digits, so its record is rejected.
 - Each ZERO stands alone. Several in a row aren't averaged, and a sample uses the nearest on each side.
 - A sample with a zero on only one side uses that zero as it is, and its run gets a notice.
 - A run is left out, with a notice, if it has fewer than 3 samples, the log has no zero, a whole face
-  is dead, or a load is beyond 10^12. If no run is left, nothing is saved.
+  is dead, or a load or any floor's total is beyond 10^12. If no run is left, nothing is saved.
+- So `--floors` can change which runs are left out, and with that the Q that loads are scaled to.
+  Rule 11 compares loads at the same Q.
 - A table is refused if it ever puts two taps on one sensor, or names a sensor that the log lacks.
 - A sensor that no tap is piped to is ignored, though it still needs a value in every record.
 - Positions are rounded to 0.01 mm, and must be within 2,000 m of the origin along each axis. Areas
@@ -45,4 +50,8 @@
 - Face names have to match exactly, so `North` and `north` are two faces.
 - A floor's worst direction is the one with the largest horizontal force at any one instant. Peaks
   are those that were seen, with no statistical fit.
-- Loads are rounded to six places, and a tie for a peak or the worst direction goes to the earliest.
+- Loads and totals are rounded to six places, and a tie for a peak or the worst direction goes to the
+  earliest. Totals are added up before any rounding.
+- Heights are rounded and limited like positions, and are compared after that. So a floor or a wall
+  whose bottom and top round to the same height is refused.
+- A tap's `z` only decides who its neighbors are, and needn't be between its `bottom` and `top`.
