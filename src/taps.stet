@@ -24,7 +24,7 @@ pub data Tap {
 
 pub data TableError { message: Text }
 
-type Name = Text where not it.is_empty(), "can't be blank"
+pub type Name = Text where not it.is_empty(), "can't be blank"
 
 data Row {
   tap: Name,
@@ -41,7 +41,7 @@ data Row {
 
 Row is csv.Csv
 
-fn coordinate(meters: F64) -> Coordinate? {
+pub fn coordinate(meters: F64) -> Coordinate? {
   Coordinate.of(try Meters.from_float(meters, :half_even))
 }
 
