@@ -1,8 +1,17 @@
 // The real floors, and the heights between which each tap's wall runs.
 import csv
-import ./taps { Coordinate, TableError }
+import ./taps { Coordinate, Meters, TableError }
 
 pub data Span { bottom: Coordinate, top: Coordinate } where bottom < top
+
+pub fn Span.height(self) -> Meters { @top - @bottom }
+
+// Returns the heights that are in both, or none if the two at most touch.
+pub fn Span.overlap(self, other: Span) -> Span? {
+  bottom = max(@bottom, other.bottom)
+  top = min(@top, other.top)
+  if bottom < top { Span { bottom, top } } else { none }
+}
 
 pub data Level { floor: Int, span: Span }
 

@@ -1,5 +1,6 @@
 // Adds up the pressures on a floor's walls into its loads.
 import ./cover { Share }
+import ./layout { Piece, Plan }
 import ./scans { Scan, Time }
 import ./taps { Tap }
 import ./tubing { Sensor }
@@ -21,28 +22,27 @@ data Term { column: Int, fx: F64, fy: F64, mz: F64 }
 // A floor as it's piped and covered during one run.
 pub type Floor { pub readonly number: Int, terms: List<Term> }
 
-// A share lies on its own tap's wall, and is read from its source's sensor.
-spec fn term_for(tap: Tap, share: Share, sensors: [Sensor?], scale: F64) -> Term {
-  push = -scale * F64(share.area)
+// A share is spread over its own tap's wall, and is read from its source's sensor.
+spec fn term_for(tap: Tap, piece: Piece, share: Share, sensors: [Sensor?], scale: F64) -> Term {
+  push = -scale * F64(share.area) * piece.part
   fx = push * tap.facing.to_radians().cos()
   fy = push * tap.facing.to_radians().sin()
   sensor = if share.source < sensors.size { sensors[share.source] else 0 } else { 0 }
   Term { column: sensor - 1, fx, fy, mz: F64(tap.position.x) * fy - F64(tap.position.y) * fx }
 }
 
-// One term for each share of each tap on the floor, and no others.
+// One term for each share of each piece's tap, and no others.
 spec fn terms_on(
-  floor: Int,
+  pieces: [Piece],
   taps: [Tap],
   shares: [List<Share>],
   sensors: [Sensor?],
   scale: F64,
 ) -> [Term] {
-  tap = taps.last() else return []
-  at = taps.size - 1
-  earlier = terms_on(floor, taps[..at], shares, sensors, scale)
-  if tap.floor != floor or at >= shares.size { return earlier }
-  earlier + shares[at].map(share => term_for(tap, share, sensors, scale))
+  piece = pieces.last() else return []
+  earlier = terms_on(pieces[..pieces.size - 1], taps, shares, sensors, scale)
+  if piece.tap >= taps.size or piece.tap >= shares.size { return earlier }
+  earlier + shares[piece.tap].map(share => term_for(taps[piece.tap], piece, share, sensors, scale))
 }
 
 // The (fx, fy, mz) of these terms, with every pressure from the one sample.
@@ -66,42 +66,42 @@ spec fn is_total(load: Load, terms: [Term], sample: Scan) -> Bool {
 // Whether `record` has this floor's load at each sample.
 pub spec fn is_record_of(
   record: [Load],
-  floor: Int,
+  plan: Plan,
   taps: [Tap],
   shares: [List<Share>],
   sensors: [Sensor?],
   scale: F64,
   samples: [Scan],
 ) -> Bool {
-  terms = terms_on(floor, taps, shares, sensors, scale)
+  terms = terms_on(plan.pieces, taps, shares, sensors, scale)
   record.size == samples.size and every i, load in record { is_total(load, terms, samples[i]) }
 }
 
 // `shares` and `sensors` have an item for each tap. Every load is multiplied by `scale`.
 pub fn Floor.new(
-  number: Int,
+  plan: Plan,
   taps: [Tap],
   shares: [List<Share>],
   sensors: [Sensor?],
   scale: F64,
 ) -> Floor {
-  claim result.number == number
-  claim identical(result.terms, terms_on(number, taps, shares, sensors, scale))
+  claim result.number == plan.floor
+  claim identical(result.terms, terms_on(plan.pieces, taps, shares, sensors, scale))
 
   var terms = List<Term>()
-  for at, tap in taps {
-    if tap.floor != number { continue }
+  for piece in plan.pieces {
+    tap = taps[piece.tap]
     spec earlier = terms
-    for done, share in shares[at] {
+    for done, share in shares[piece.tap] {
       invariant identical(
         terms,
-        earlier + shares[at][..done].map(each => term_for(tap, each, sensors, scale)),
+        earlier + shares[piece.tap][..done].map(each => term_for(tap, piece, each, sensors, scale)),
       )
 
       sensor = sensors[share.source] else panic("a tap with no sensor is dead, and so is no source")
 
       // Pressure pushes against the outward normal.
-      push = -scale * F64(share.area)
+      push = -scale * F64(share.area) * piece.part
       fx = push * tap.facing.to_radians().cos()
       fy = push * tap.facing.to_radians().sin()
       mz = F64(tap.position.x) * fy - F64(tap.position.y) * fx
@@ -109,7 +109,7 @@ pub fn Floor.new(
     }
   }
 
-  Floor { number, terms }
+  Floor { number: plan.floor, terms }
 }
 
 fn amount(value: F64) -> Amount? {

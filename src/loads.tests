@@ -16,7 +16,8 @@ const all_working = [true; 5]
 fn floor_of_box(number: Int, working: [Bool] = all_working, scale: F64 = 1.0) -> Floor {
   model = read_table(box)
   sensors = model.map(tap => tap.tube.first_sensor)
-  Floor.new(number, model, cover.share_areas(model, working), sensors, scale)
+  plan = layout.Layout.of_table(model).plans[number - 1]
+  Floor.new(plan, model, cover.share_areas(model, working), sensors, scale)
 }
 
 fn sample(pressures: [F64]) -> Scan { Scan { time: 1, pressures } }

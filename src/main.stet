@@ -5,6 +5,7 @@ import file_trees { TreeWriter }
 import io
 import system
 import ./health { Limits, Stretch }
+import ./layout { Layout }
 import ./log { LogError, Parser }
 import ./reduce { Reduced }
 import ./report
@@ -162,6 +163,7 @@ fn main() -> u8 {
   options = cli.read<Options>("tap-reducer") catch e { return cli.report(e) }
   text = io.read_text(options.table.path()) catch e { return complain(2, e.unquoted()) }
   model = taps.read_table(text) catch e { return complain(2, "tap table: {e.message}") }
+  layout = Layout.of_table(model)
 
   limits = Limits {
     flat_below: options.flat_below,
@@ -169,7 +171,7 @@ fn main() -> u8 {
     stretch: options.stretch,
   }
 
-  var study = Study.new(model, limits, options.q)
+  var study = Study.new(model, layout, limits, options.q)
   save_results(edit study, options) catch failure {
     _ = print_notices(study)
     return match failure {

@@ -4,6 +4,7 @@ import ./health { Fault, Limits }
 import ./loads { Floor, Load }
 import ./log { Header }
 import ./peaks { Measure, Peak }
+import ./layout { Layout, Plan }
 import ./runs { Run }
 import ./scans { Scan }
 import ./taps { Tap }
@@ -66,9 +67,16 @@ spec fn Workings.has_no_drift(self, run: Run) -> Bool {
 }
 
 // Every floor has a record, made from those sensors, shares and corrected samples.
-spec fn Workings.gives(self, records: [FloorRecord], model: [Tap], scale: F64) -> Bool {
-  records.map(record => record.floor) == taps.floors(model) and every record in records {
-    loads.is_record_of(record.loads, record.floor, model, @shares, @sensors, scale, @corrected)
+spec fn Workings.gives(
+  self,
+  records: [FloorRecord],
+  model: [Tap],
+  plans: [Plan],
+  scale: F64,
+) -> Bool {
+  records.size == plans.size and every at, record in records {
+    record.floor == plans[at].floor
+      and loads.is_record_of(record.loads, plans[at], model, @shares, @sensors, scale, @corrected)
   }
 }
 
@@ -91,6 +99,7 @@ spec fn saturates_in(run: Run, tap: Tap) -> Bool {
 pub spec fn Reduced.comes_from(
   self,
   model: [Tap],
+  layout: Layout,
   run: Run,
   limits: Limits,
   target_q: F64,
@@ -101,19 +110,23 @@ pub spec fn Reduced.comes_from(
     and @workings.follows_tubes(model, run, limits)
     and @workings.covers_for_faults(model)
     and @workings.has_no_drift(run)
-    and @workings.gives(@records, model, target_q / run.header.q)
+    and @workings.gives(@records, model, layout.plans, target_q / run.header.q)
     and @workings.is_told_by(@dead_taps)
     and @saturated_taps == model.filter(tap => saturates_in(run, tap)).map(tap => tap.name)
 }
 
 // Loads are scaled to what they'd be at the dynamic pressure `target_q`.
-pub fn reduce(model: [Tap], take run: Run, limits: Limits, target_q: F64) -> Reduced {
+pub fn reduce(
+  model: [Tap],
+  layout: Layout,
+  take run: Run,
+  limits: Limits,
+  target_q: F64,
+) -> Reduced {
   proved require taps.never_clash(model)
   claim tubing.wiring never failed
   claim if succeeds {
-    every record in result.records {
-      any tap in model { tap.floor == record.floor }
-    }
+    result.records.map(record => record.floor) == layout.floors()
   }
 
   claim if succeeds {
@@ -121,7 +134,7 @@ pub fn reduce(model: [Tap], take run: Run, limits: Limits, target_q: F64) -> Red
   }
 
   claim if succeeds and scans.are_in_order((old run).zeros) {
-    result.comes_from(model, old run, limits, target_q)
+    result.comes_from(model, layout, old run, limits, target_q)
   }
 
   // A run is only left out for one of these reasons.
@@ -164,13 +177,13 @@ pub fn reduce(model: [Tap], take run: Run, limits: Limits, target_q: F64) -> Red
 
   runs.remove_drift(edit run.samples, run.zeros)
   var records = List<FloorRecord>()
-  for number in taps.floors(model) {
-    floor = Floor.new(number, model, shares, sensors, scale: target_q / run.header.q)
+  for plan in layout.plans {
+    floor = Floor.new(plan, model, shares, sensors, scale: target_q / run.header.q)
     record = floor.record(run.samples) catch e {
       fail LeftOut { reason: "the load on floor {e.floor} at time {e.time} is too large to record" }
     }
 
-    records.push(FloorRecord { floor: number, loads: record })
+    records.push(FloorRecord { floor: plan.floor, loads: record })
   }
 
   var dead_taps = List<DeadTap>()
@@ -181,7 +194,7 @@ pub fn reduce(model: [Tap], take run: Run, limits: Limits, target_q: F64) -> Red
 
   spec workings = Workings { sensors, faults, shares, corrected: run.samples }
   prove workings.covers_for_faults(model)
-  prove workings.gives(records, model, target_q / run.header.q)
+  prove workings.gives(records, model, layout.plans, target_q / run.header.q)
   prove workings.is_told_by(dead_taps)
   Reduced {
     header: run.header,

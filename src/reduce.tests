@@ -19,8 +19,9 @@ fn run_of(number: Int, first: [F64], second: [F64], q: F64 = 100.0) -> Run {
   Run { header: Header { run: number, direction: 0.0, q }, samples, zeros }
 }
 
-fn reduced(run: Run, model: Str = wall) -> Reduced {
-  reduce(taps.read_table(model), run, limits, 100.0)
+fn reduced(run: Run, table: Str = wall) -> Reduced {
+  model = taps.read_table(table)
+  reduce(model, Layout.of_table(model), run, limits, 100.0)
 }
 
 fn forces(run: Run) -> Text {

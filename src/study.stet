@@ -1,5 +1,6 @@
 // Follows a whole log: reduces each run as it finishes, and keeps what the summaries need.
 import ./health { Limits }
+import ./layout { Layout }
 import ./log { Entry, Header, Progress }
 import ./peaks { Measure, Peak }
 import ./reduce { DeadTap, Reduced }
@@ -49,6 +50,7 @@ pub spec fn Intake.after(self, entry: Entry) -> Intake {
 
 pub type Study {
   pub readonly model: List<Tap>,
+  layout: Layout,
   limits: Limits,
 
   // The dynamic pressure that all loads are scaled to. If none was chosen, it's that of the first
@@ -127,7 +129,7 @@ pub type Study {
   }
   claim every reduced in @reductions {
     every record in reduced.records {
-      any tap in @model { tap.floor == record.floor }
+      @layout.floors().has(record.floor)
         and every measure: Measure { record.is_within(@peaks, measure) }
     }
   }
@@ -147,11 +149,16 @@ pub spec fn Study.is_new(self) -> Bool {
     and @intake == Intake { runs: [], sample_count: 0, rejections: [] }
 }
 
-pub fn Study.new(take model: List<Tap>, limits: Limits, target_q: F64?) -> Study {
+pub fn Study.new(
+  take model: List<Tap>,
+  take layout: Layout,
+  limits: Limits,
+  target_q: F64?,
+) -> Study {
   proved require taps.never_clash(model)
   claim result.is_new() and identical(result.target_q, target_q)
 
-  Study { model, limits, target_q, collector: Collector.new() }
+  Study { model, layout, limits, target_q, collector: Collector.new() }
 }
 
 spec fn has_sensors_for(model: [Tap], scanner: Scanner) -> Bool {
@@ -241,7 +248,7 @@ pub fn Study.reduce_next(edit self, log_has_ended: Bool) -> Reduced? {
         identical(run.header, held.header) and identical(run.samples, held.samples)
       }
       and @target_q is some(q)
-      and reduced.comes_from(@model, run, @limits, q)
+      and reduced.comes_from(@model, @layout, run, @limits, q)
       and (run.is_between_zeros()
         or identical(@notices.last(), some(:not_between_zeros(run.header))))
   }
@@ -251,7 +258,7 @@ pub fn Study.reduce_next(edit self, log_has_ended: Bool) -> Reduced? {
     header = run.header
     is_between_zeros = run.is_between_zeros()
     target_q = @target_q else header.q
-    reduced = reduce.reduce(@model, run, @limits, target_q) catch left_out {
+    reduced = reduce.reduce(@model, @layout, run, @limits, target_q) catch left_out {
       @notices.push(:left_out(header, left_out.reason))
       continue
     }
@@ -287,7 +294,7 @@ pub fn Study.worst(self, measure: Measure) -> List<Peak> {
     every j in 0..i { result[j].floor < result[i].floor }
   }
 
-  floors = taps.floors(@model)
+  floors = @layout.floors()
   proof keeps_floors_in_order(floors, floor => peaks.worst_of(@peaks, floor, measure))
   floors.filter_map(floor => peaks.worst_of(@peaks, floor, measure))
 }

@@ -1,0 +1,64 @@
+// Which floors get loads, and which pieces of wall each one takes.
+import ./building { Building, Level, Span, Wall }
+import ./taps { Tap }
+
+// `part` is how much of a tap's wall this is, and `tap` is a position in the table.
+pub data Piece { tap: Size, part: F64 }
+
+pub data Plan { floor: Int, pieces: List<Piece> }
+
+pub type Layout { pub readonly plans: List<Plan> }
+  // From the lowest floor up.
+  claim every i in 0..@plans.size {
+    every j in 0..i { @plans[j].floor < @plans[i].floor }
+  }
+
+// The floor takes the whole wall of each tap that the table puts on it.
+fn plan_by_table(floor: Int, model: [Tap]) -> Plan {
+  claim result.floor == floor and every piece in result.pieces { piece.part == 1.0 }
+  claim result.pieces.map(piece => Int(piece.tap))
+    == range_list(0, model.size).filter(tap => model[tap].floor == floor)
+
+  var pieces = List<Piece>()
+  for at, tap in model {
+    if tap.floor == floor { pieces.push(Piece { tap: at, part: 1.0 }) }
+  }
+
+  Plan { floor, pieces }
+}
+
+fn piece_of(tap: Size, wall: Span, level: Span) -> Piece? {
+  shared = wall.overlap(level) else return none
+  Piece { tap, part: F64(shared.height().units) / F64(wall.height().units) }
+}
+
+// The floor takes the piece of each wall that's between its own bottom and top.
+fn plan_by_height(level: Level, walls: [Wall]) -> Plan {
+  claim result.floor == level.floor
+
+  var pieces = List<Piece>()
+  for tap, wall in walls {
+    if piece_of(tap, wall.span, level.span) is some(piece) { pieces.push(piece) }
+  }
+
+  Plan { floor: level.floor, pieces }
+}
+
+// The floors that the tap table names.
+pub fn Layout.of_table(model: [Tap]) -> Layout {
+  claim result.floors() == taps.floors(model)
+  claim every plan in result.plans { identical(plan, plan_by_table(plan.floor, model)) }
+
+  Layout { plans: taps.floors(model).map(floor => plan_by_table(floor, model)) }
+}
+
+// The real floors, whatever the tap table names.
+pub fn Layout.of_building(real: Building) -> Layout {
+  claim result.plans.size == real.levels.size and every at, level in real.levels {
+    identical(result.plans[at], plan_by_height(level, real.walls))
+  }
+
+  Layout { plans: real.levels.map(level => plan_by_height(level, real.walls)) }
+}
+
+pub fn Layout.floors(self) -> List<Int> { @plans.map(plan => plan.floor) }
