@@ -53,7 +53,8 @@ pub fn Layout.of_table(model: [Tap]) -> Layout {
 }
 
 // The real floors, whatever the tap table names.
-pub fn Layout.of_building(real: Building) -> Layout {
+pub fn Layout.of_building(model: [Tap], real: Building) -> Layout {
+  require real.walls.map(wall => wall.tap) == model.map(tap => tap.name)
   claim result.plans.size == real.levels.size and every at, level in real.levels {
     identical(result.plans[at], plan_by_height(level, real.walls))
   }

@@ -4,13 +4,14 @@ import error
 import file_trees { TreeWriter }
 import io
 import system
+import ./building { Building }
 import ./health { Limits, Stretch }
 import ./layout { Layout }
 import ./log { LogError, Parser }
 import ./reduce { Reduced }
 import ./report
 import ./study { NoSuchSensor, Study }
-import ./taps
+import ./taps { TableError }
 
 type Positive = F64 where it > 0.0 and it.is_finite(), "must be a number above 0"
 
@@ -19,6 +20,7 @@ data Options {
   table: cli.File,              // the tap table, as CSV
   log: cli.FileOrDash,          // the log, or - for standard input
   out: cli.File,                // a new folder for the results
+  floors: cli.File?,            // give loads and totals for the real floors in this CSV file
   q: Positive?,                 // scale loads to this dynamic pressure, not the first reduced run's
   flat_below: Positive = 0.01,  // a tap is dead if it fluctuates by less than this part of Q
   stretch: Stretch = 500,       // look for flat taps in stretches of this many samples
@@ -29,6 +31,7 @@ Options is cli.Cli {
   table as "TAPS",
   log as "LOG",
   out as "OUT",
+  floors as "--floors FILE",
   q as "--q PASCALS",
   flat_below as "--flat-below PART",
   stretch as "--stretch SAMPLES",
@@ -139,6 +142,18 @@ fn save_results(edit study: Study, options: Options) {
   })
 }
 
+// A failure's message says which file is at fault.
+fn read_building(file: cli.File, tap_table: Str) -> Building {
+  text = io.read_text(file.path()) catch e { fail TableError { message: e.unquoted() } }
+  levels = building.read_levels(text) catch e {
+    fail TableError { message: "floor table: {e.message}" }
+  }
+
+  Building.new(levels, building.read_walls(tap_table)) catch e {
+    fail TableError { message: "tap table: {e.message}" }
+  }
+}
+
 fn complain(exit_code: u8, message: Str) -> u8 {
   io.report(exit_code, "tap-reducer: {system.unquoted_line(message)}")
 }
@@ -162,8 +177,17 @@ fn main() -> u8 {
 
   options = cli.read<Options>("tap-reducer") catch e { return cli.report(e) }
   text = io.read_text(options.table.path()) catch e { return complain(2, e.unquoted()) }
+  var real: Building? = none
+  if options.floors is some(file) {
+    real = read_building(file, text) catch e { return complain(2, e.message) }
+  }
+
   model = taps.read_table(text) catch e { return complain(2, "tap table: {e.message}") }
-  layout = Layout.of_table(model)
+  layout = if real is some(given) {
+    Layout.of_building(model, given)
+  } else {
+    Layout.of_table(model)
+  }
 
   limits = Limits {
     flat_below: options.flat_below,
