@@ -2,12 +2,14 @@
 import ./building { Building, Level, Span, Wall }
 import ./taps { Tap }
 
-// `part` is how much of a tap's wall this is, and `tap` is a position in the table.
-pub data Piece { tap: Size, part: F64 }
+// `part` is how much of a tap's wall this is, and `tap` is a position in the table. `arm` is the
+// meters from the floor's bottom up to the piece's middle, or 0 if there are no real floors.
+pub data Piece { tap: Size, part: F64, arm: F64 = 0.0 }
 
 pub data Plan { floor: Int, pieces: List<Piece> }
 
-pub type Layout { pub readonly plans: List<Plan> }
+// `real` is none if the floors are those that the tap table names.
+pub type Layout { pub readonly plans: List<Plan>, pub readonly real: Building? = none }
   // From the lowest floor up.
   claim every i in 0..@plans.size {
     every j in 0..i { @plans[j].floor < @plans[i].floor }
@@ -29,7 +31,8 @@ fn plan_by_table(floor: Int, model: [Tap]) -> Plan {
 
 fn piece_of(tap: Size, wall: Span, level: Span) -> Piece? {
   shared = wall.overlap(level) else return none
-  Piece { tap, part: F64(shared.height().units) / F64(wall.height().units) }
+  part = F64(shared.height().units) / F64(wall.height().units)
+  Piece { tap, part, arm: F64(shared.bottom - level.bottom) + F64(shared.height()) / 2.0 }
 }
 
 // The floor takes the piece of each wall that's between its own bottom and top.
@@ -59,7 +62,7 @@ pub fn Layout.of_building(model: [Tap], real: Building) -> Layout {
     identical(result.plans[at], plan_by_height(level, real.walls))
   }
 
-  Layout { plans: real.levels.map(level => plan_by_height(level, real.walls)) }
+  Layout { plans: real.levels.map(level => plan_by_height(level, real.walls)), real }
 }
 
 pub fn Layout.floors(self) -> List<Int> { @plans.map(plan => plan.floor) }

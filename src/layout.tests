@@ -5,16 +5,16 @@ const table = """
   """
 
 fn parts(layout: Layout) -> Text {
-  "{layout.plans.map(plan => (plan.floor, plan.pieces.map(piece => (piece.tap, piece.part))))}"
+  "{layout.plans.map(plan => (plan.floor, plan.pieces.map(piece => (piece.tap, piece.part, piece.arm))))}"
 }
 
 test "without real floors, each tap's whole wall is on the floor that the table gives" {
-  expect parts(Layout.of_table(taps.read_table(table))) == "[(3, [(1, 1)]), (7, [(0, 1)])]"
+  expect parts(Layout.of_table(taps.read_table(table))) == "[(3, [(1, 1, 0)]), (7, [(0, 1, 0)])]"
 }
 
 test "each real floor takes the pieces between its own bottom and top" {
   levels = building.read_levels("floor,bottom,top\n-1,6,10\n11,10,14\n12,14,20\n14,20,26\n")
   real = Building.new(levels, building.read_walls(table))
   expect parts(Layout.of_building(taps.read_table(table), real))
-    == "[(-1, []), (11, [(0, 0.5)]), (12, [(0, 0.5), (1, 0.25)]), (14, [(1, 0.75)])]"
+    == "[(-1, []), (11, [(0, 0.5, 2)]), (12, [(0, 0.5, 2), (1, 0.25, 5)]), (14, [(1, 0.75, 3)])]"
 }

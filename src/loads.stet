@@ -16,8 +16,13 @@ pub data Load { time: Time, force: Amount, fx: Amount, fy: Amount, mz: Amount }
 
 pub data TooLarge { floor: Int, time: Time }
 
+// Loads before they're rounded. `mx` and `my` are the overturning about the floor's bottom.
+pub data Sums { fx: F64, fy: F64, mz: F64, mx: F64, my: F64 }
+
+pub const no_load = Sums { fx: 0.0, fy: 0.0, mz: 0.0, mx: 0.0, my: 0.0 }
+
 // What one pascal at a sensor adds to the loads.
-data Term { column: Int, fx: F64, fy: F64, mz: F64 }
+data Term { column: Int, fx: F64, fy: F64, mz: F64, mx: F64, my: F64 }
 
 // A floor as it's piped and covered during one run.
 pub type Floor { pub readonly number: Int, terms: List<Term> }
@@ -28,7 +33,8 @@ spec fn term_for(tap: Tap, piece: Piece, share: Share, sensors: [Sensor?], scale
   fx = push * tap.facing.to_radians().cos()
   fy = push * tap.facing.to_radians().sin()
   sensor = if share.source < sensors.size { sensors[share.source] else 0 } else { 0 }
-  Term { column: sensor - 1, fx, fy, mz: F64(tap.position.x) * fy - F64(tap.position.y) * fx }
+  mz = F64(tap.position.x) * fy - F64(tap.position.y) * fx
+  Term { column: sensor - 1, fx, fy, mz, mx: -piece.arm * fy, my: piece.arm * fx }
 }
 
 // One term for each share of each piece's tap, and no others.
@@ -45,22 +51,30 @@ spec fn terms_on(
   earlier + shares[piece.tap].map(share => term_for(taps[piece.tap], piece, share, sensors, scale))
 }
 
-// The (fx, fy, mz) of these terms, with every pressure from the one sample.
-spec fn total(terms: [Term], sample: Scan) -> (F64, F64, F64) {
-  term = terms.last() else return (0.0, 0.0, 0.0)
-  (fx, fy, mz) = total(terms[..terms.size - 1], sample)
+// The loads of these terms, with every pressure from the one sample.
+spec fn total(terms: [Term], sample: Scan) -> Sums {
+  term = terms.last() else return no_load
+  earlier = total(terms[..terms.size - 1], sample)
   pressure = sample.pressures.get(term.column) else F64.nan()
-  (fx + pressure * term.fx, fy + pressure * term.fy, mz + pressure * term.mz)
+  Sums {
+    fx: earlier.fx + pressure * term.fx,
+    fy: earlier.fy + pressure * term.fy,
+    mz: earlier.mz + pressure * term.mz,
+    mx: earlier.mx + pressure * term.mx,
+    my: earlier.my + pressure * term.my,
+  }
+}
+
+pub spec fn Sums.rounds_to(self, load: Load) -> Bool {
+  amount(@fx) == load.fx
+    and amount(@fy) == load.fy
+    and amount(@mz) == load.mz
+    and amount((@fx * @fx + @fy * @fy).sqrt()) == load.force
 }
 
 spec fn is_total(load: Load, terms: [Term], sample: Scan) -> Bool {
   opaque
-  (fx, fy, mz) = total(terms, sample)
-  load.time == sample.time
-    and amount(fx) == load.fx
-    and amount(fy) == load.fy
-    and amount(mz) == load.mz
-    and amount((fx * fx + fy * fy).sqrt()) == load.force
+  load.time == sample.time and total(terms, sample).rounds_to(load)
 }
 
 // Whether `record` has this floor's load at each sample.
@@ -105,14 +119,14 @@ pub fn Floor.new(
       fx = push * tap.facing.to_radians().cos()
       fy = push * tap.facing.to_radians().sin()
       mz = F64(tap.position.x) * fy - F64(tap.position.y) * fx
-      terms.push(Term { column: sensor - 1, fx, fy, mz })
+      terms.push(Term { column: sensor - 1, fx, fy, mz, mx: -piece.arm * fy, my: piece.arm * fx })
     }
   }
 
   Floor { number: plan.floor, terms }
 }
 
-fn amount(value: F64) -> Amount? {
+pub fn amount(value: F64) -> Amount? {
   claim if value.abs() <= 9e11 { result is not none }
   claim if value.abs() <= 1e6 and result is some(rounded) {
     (F64(rounded.units) - value * 1e6).abs() <= 0.51
@@ -122,29 +136,47 @@ fn amount(value: F64) -> Amount? {
 }
 
 // Whether each part of the load is a number, and is well within what an Amount holds.
-spec fn fits(terms: [Term], sample: Scan) -> Bool {
-  (fx, fy, mz) = total(terms, sample)
-  fx.abs() <= 9e11 and fy.abs() <= 9e11 and mz.abs() <= 9e11 and (fx * fx + fy * fy).sqrt() <= 9e11
+pub spec fn Sums.fits(self) -> Bool {
+  @fx.abs() <= 9e11
+    and @fy.abs() <= 9e11
+    and @mz.abs() <= 9e11
+    and (@fx * @fx + @fy * @fy).sqrt() <= 9e11
+}
+
+// Returns none if the load is beyond what an Amount holds.
+pub fn Sums.load(self, time: Time) -> Load? {
+  claim if result is some(load) { load.time == time and @rounds_to(load) }
+  claim if @fits() { result is not none }
+
+  force = try amount((@fx * @fx + @fy * @fy).sqrt())
+  Load { time, force, fx: try amount(@fx), fy: try amount(@fy), mz: try amount(@mz) }
+}
+
+pub fn Floor.sums_at(self, sample: Scan) -> Sums {
+  claim identical(result, total(@terms, sample))
+
+  var sums = no_load
+  for done, term in @terms {
+    invariant identical(sums, total(@terms[..done], sample))
+
+    pressure = sample.pressures[term.column]
+    sums.fx += pressure * term.fx
+    sums.fy += pressure * term.fy
+    sums.mz += pressure * term.mz
+    sums.mx += pressure * term.mx
+    sums.my += pressure * term.my
+  }
+
+  sums
 }
 
 // Returns none if the load is beyond what an Amount holds.
 pub fn Floor.load_at(self, sample: Scan) -> Load? {
   claim if result is some(load) { load.time == sample.time }
   claim if result is some(load) { is_total(load, @terms, sample) }
-  claim if fits(@terms, sample) { result is not none }
+  claim if total(@terms, sample).fits() { result is not none }
 
-  var fx = 0.0, fy = 0.0, mz = 0.0
-  for done, term in @terms {
-    invariant identical((fx, fy, mz), total(@terms[..done], sample))
-
-    pressure = sample.pressures[term.column]
-    fx += pressure * term.fx
-    fy += pressure * term.fy
-    mz += pressure * term.mz
-  }
-
-  force = try amount((fx * fx + fy * fy).sqrt())
-  Load { time: sample.time, force, fx: try amount(fx), fy: try amount(fy), mz: try amount(mz) }
+  @sums_at(sample).load(sample.time)
 }
 
 // Returns the floor's force record.

@@ -41,7 +41,11 @@ Options is cli.Cli {
 type NothingToReport {}
 
 fn save_records(reduced: Reduced, edit folder: TreeWriter) {
-  claim if succeeds { TreeWriter.add_file.calls.size == reduced.records.size }
+  claim if succeeds {
+    TreeWriter.add_file.calls.size == reduced.records.size + Int(reduced.totals is not none)
+  }
+
+  claim before report.base_csv(record) { reduced.totals is some(totals) and totals.base == record }
   claim before report.record_csv(loads) {
     any record in reduced.records { record.loads == loads }
   }
@@ -49,6 +53,10 @@ fn save_records(reduced: Reduced, edit folder: TreeWriter) {
   for record in reduced.records {
     name = "floor-{record.floor}/run-{reduced.header.run}.csv"
     folder.add_file(name, add => add(report.record_csv(record.loads)))
+  }
+
+  if reduced.totals is some(totals) {
+    folder.add_file("base/run-{reduced.header.run}.csv", add => add(report.base_csv(totals.base)))
   }
 }
 

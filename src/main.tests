@@ -683,6 +683,7 @@ test "without --floors, the table's heights are ignored" with scenarios {
   table = example_walls.replace("0.2,0.4", each("0.2,0.4", "roof,", "9,1"))
   with_floors(table, example_floors, example_log, () => {
     expect run_command("taps log out") == CommandResult { stdout: example_summary }
+    expect read_file("out/base/run-1.csv") is none
   })
 }
 
@@ -772,4 +773,56 @@ test "floors and walls that don't fit are refused by name, and nothing is saved"
       expect read_file("out/worst.csv") is none
     },
   )
+}
+
+test "the base's record has the shear, and the overturning about the lowest bottom" with scenarios {
+  with_floors(low_and_high, odd_floors, two_winds, () => {
+    expect run_command("{on_floors} --q 100").exit_code == 0
+
+    // The middles of the two walls are 8 m and 16 m above the bottom of floor -1.
+    expect read_file("out/base/run-2.csv") == """
+      time,force,fx,fy,mz,moment,mx,my
+      5.000000,6400.000000,6400.000000,0.000000,1600.000000,89600.000000,0.000000,89600.000000
+      6.000000,800.000000,-800.000000,0.000000,-10400.000000,38400.000000,0.000000,-38400.000000
+      7.000000,2000.000000,2000.000000,0.000000,-400.000000,25600.000000,0.000000,25600.000000
+
+      """
+  })
+}
+
+test "a run whose overturning is too large is left out, and doesn't set the Q" with scenarios {
+  table = """
+    tap,face,floor,x,y,z,facing,area,sensor,changes,bottom,top
+    E1,east,1,0,0,1000,0,100000,1,,0,2000
+
+    """
+  text = """
+    SENSORS 1 RANGE 50000
+    ZERO 0 0
+    RUN 1 DIRECTION 0 Q 20000
+    SAMPLE 1 1000
+    SAMPLE 2 20000
+    SAMPLE 3 3000
+    ZERO 4 0
+    RUN 2 DIRECTION 10 Q 5
+    SAMPLE 5 1
+    SAMPLE 6 4
+    SAMPLE 7 2
+    ZERO 8 0
+
+    """
+  with_floors(table, "floor,bottom,top\n1,0,1000\n2,1000,2000\n", text, () => {
+    result = run_command(on_floors)
+    expect_notices(result, [
+      "run 1 (direction 0) left out: the total on floor 1 at time 2.000000 is too large to record",
+    ])
+    expect read_file("out/floor-2/run-1.csv") is none and read_file("out/base/run-1.csv") is none
+    expect result.stdout == """
+      Worst direction for each floor, in N and N m, at a dynamic pressure of 5 Pa
+      floor  direction  run          force              fx        fy        mz
+          1         10    2  200000.000000  -200000.000000  0.000000  0.000000
+          2         10    2  200000.000000  -200000.000000  0.000000  0.000000
+      {see_notices}
+      """
+  })
 }

@@ -8,6 +8,7 @@ import ./layout { Layout, Plan }
 import ./runs { Run }
 import ./scans { Scan }
 import ./taps { Tap }
+import ./totals { Totals }
 import ./tubing { Sensor }
 
 pub data FloorRecord { floor: Int, loads: List<Load> }
@@ -33,6 +34,9 @@ pub data Reduced {
 
   // From the lowest floor up. Every record has a load for each sample.
   records: List<FloorRecord>,
+
+  // Only real floors have totals.
+  totals: Totals?,
   workings: ProofOnly<Workings>,
 }
 
@@ -143,6 +147,7 @@ pub fn reduce(
       or (old run).zeros.is_empty()
       or cover.share_areas failed _
       or Floor.record failed _
+      or totals.add_up failed _
   }
 
   if run.samples.size < health.fewest_samples {
@@ -176,14 +181,24 @@ pub fn reduce(
   }
 
   runs.remove_drift(edit run.samples, run.zeros)
+  scale = target_q / run.header.q
+  floors = layout.plans.map(plan => Floor.new(plan, model, shares, sensors, scale))
   var records = List<FloorRecord>()
-  for plan in layout.plans {
-    floor = Floor.new(plan, model, shares, sensors, scale: target_q / run.header.q)
+  for floor in floors {
     record = floor.record(run.samples) catch e {
       fail LeftOut { reason: "the load on floor {e.floor} at time {e.time} is too large to record" }
     }
 
-    records.push(FloorRecord { floor: plan.floor, loads: record })
+    records.push(FloorRecord { floor: floor.number, loads: record })
+  }
+
+  var added: Totals? = none
+  if layout.real is some(real) {
+    added = totals.add_up(real.levels, floors, run.samples) catch e {
+      fail LeftOut {
+        reason: "the total on floor {e.floor} at time {e.time} is too large to record",
+      }
+    }
   }
 
   var dead_taps = List<DeadTap>()
@@ -194,7 +209,7 @@ pub fn reduce(
 
   spec workings = Workings { sensors, faults, shares, corrected: run.samples }
   prove workings.covers_for_faults(model)
-  prove workings.gives(records, model, layout.plans, target_q / run.header.q)
+  prove workings.gives(records, model, layout.plans, scale)
   prove workings.is_told_by(dead_taps)
   Reduced {
     header: run.header,
@@ -202,6 +217,7 @@ pub fn reduce(
     dead_taps,
     saturated_taps,
     records,
+    totals: added,
     workings: proof_only(workings),
   }
 }

@@ -4,14 +4,26 @@ import unicode
 import ./loads { Load }
 import ./peaks { Measure, Peak }
 import ./study { Study }
+import ./totals { Total }
 
 const load_columns = "time,force,fx,fy,mz"
+const total_columns = "{load_columns},moment,mx,my"
 
 fn load_cells(load: Load) -> Text { "{load.time},{load.force},{load.fx},{load.fy},{load.mz}" }
 
 pub fn record_csv(record: [Load]) -> Text {
   var text = "{load_columns}\n"
   for load in record { text += "{load_cells(load)}\n" }
+  text
+}
+
+fn total_cells(total: Total) -> Text {
+  "{load_cells(total.load)},{total.moment},{total.mx},{total.my}"
+}
+
+pub fn base_csv(record: [Total]) -> Text {
+  var text = "{total_columns}\n"
+  for total in record { text += "{total_cells(total)}\n" }
   text
 }
 
