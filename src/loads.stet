@@ -14,6 +14,10 @@ pub type Amount = Micros where -1_000_000_000_000 <= it <= 1_000_000_000_000
 // about the z axis, counterclockwise from above.
 pub data Load { time: Time, force: Amount, fx: Amount, fy: Amount, mz: Amount }
 
+// What a floor and those above it carry at one instant. `moment` is the size of (mx, my), the
+// overturning about that floor's bottom.
+pub data Total { load: Load, moment: Amount, mx: Amount, my: Amount }
+
 pub data TooLarge { floor: Int, time: Time }
 
 // Loads before they're rounded. `mx` and `my` are the overturning about the floor's bottom.

@@ -683,7 +683,9 @@ test "without --floors, the table's heights are ignored" with scenarios {
   table = example_walls.replace("0.2,0.4", each("0.2,0.4", "roof,", "9,1"))
   with_floors(table, example_floors, example_log, () => {
     expect run_command("taps log out") == CommandResult { stdout: example_summary }
-    expect read_file("out/base/run-1.csv") is none
+    for name in ["base/run-1", "total-peaks", "total-worst"] {
+      expect read_file("out/{name}.csv") is none
+    }
   })
 }
 
@@ -824,5 +826,38 @@ test "a run whose overturning is too large is left out, and doesn't set the Q" w
           2         10    2  200000.000000  -200000.000000  0.000000  0.000000
       {see_notices}
       """
+  })
+}
+
+test "each floor's totals have twelve peaks in each run, and over all runs" with scenarios {
+  with_floors(low_and_high, odd_floors, two_winds, () => {
+    expect run_command("{on_floors} --q 100").exit_code == 0
+    expect floor_column("total-peaks.csv") == odd_floors_times(2 * 12)
+    expect floor_column("total-worst.csv") == odd_floors_times(12)
+
+    // Floor 12 carries 40 square meters of each wall, whose middles are 2 m and 8 m above its
+    // bottom.
+    worst = (read_file("out/total-worst.csv") else "").lines()
+    expect worst.filter(row => row.starts_with("12,") or row.starts_with("floor,")).join("\n")
+      == """
+        floor,peak,direction,run,time,force,fx,fy,mz,moment,mx,my
+        12,force,20,2,5.000000,5600.000000,5600.000000,0.000000,3200.000000,40000.000000,0.000000,40000.000000
+        12,fx_max,20,2,5.000000,5600.000000,5600.000000,0.000000,3200.000000,40000.000000,0.000000,40000.000000
+        12,fx_min,20,2,6.000000,2400.000000,-2400.000000,0.000000,-7200.000000,28800.000000,0.000000,-28800.000000
+        12,fy_max,0,1,1.000000,4800.000000,4800.000000,0.000000,-7200.000000,14400.000000,0.000000,14400.000000
+        12,fy_min,0,1,1.000000,4800.000000,4800.000000,0.000000,-7200.000000,14400.000000,0.000000,14400.000000
+        12,mz_max,20,2,5.000000,5600.000000,5600.000000,0.000000,3200.000000,40000.000000,0.000000,40000.000000
+        12,mz_min,0,1,1.000000,4800.000000,4800.000000,0.000000,-7200.000000,14400.000000,0.000000,14400.000000
+        12,moment,20,2,5.000000,5600.000000,5600.000000,0.000000,3200.000000,40000.000000,0.000000,40000.000000
+        12,mx_max,0,1,1.000000,4800.000000,4800.000000,0.000000,-7200.000000,14400.000000,0.000000,14400.000000
+        12,mx_min,0,1,1.000000,4800.000000,4800.000000,0.000000,-7200.000000,14400.000000,0.000000,14400.000000
+        12,my_max,20,2,5.000000,5600.000000,5600.000000,0.000000,3200.000000,40000.000000,0.000000,40000.000000
+        12,my_min,20,2,6.000000,2400.000000,-2400.000000,0.000000,-7200.000000,28800.000000,0.000000,-28800.000000
+        """
+
+    // The same columns, and a floor's rows go run by run.
+    peaks = (read_file("out/total-peaks.csv") else "").lines()
+    expect peaks[0] == worst[0]
+    expect peaks[1].starts_with("-1,force,0,1,1.") and peaks[13].starts_with("-1,force,20,2,5.")
   })
 }

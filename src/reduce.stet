@@ -194,7 +194,7 @@ pub fn reduce(
 
   var added: Totals? = none
   if layout.real is some(real) {
-    added = totals.add_up(real.levels, floors, run.samples) catch e {
+    added = totals.add_up(run.header, real.levels, floors, run.samples) catch e {
       fail LeftOut {
         reason: "the total on floor {e.floor} at time {e.time} is too large to record",
       }

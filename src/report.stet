@@ -1,12 +1,14 @@
 // The text of the results.
 import csv
 import unicode
-import ./loads { Load }
+import ./loads { Load, Total }
+import ./log { Header }
 import ./peaks { Measure, Peak }
 import ./study { Study }
-import ./totals { Total }
+import ./total_peaks { TotalMeasure, TotalPeak }
 
 const load_columns = "time,force,fx,fy,mz"
+const peak_columns = "floor,peak,direction,run"
 const total_columns = "{load_columns},moment,mx,my"
 
 fn load_cells(load: Load) -> Text { "{load.time},{load.force},{load.fx},{load.fy},{load.mz}" }
@@ -27,11 +29,23 @@ pub fn base_csv(record: [Total]) -> Text {
   text
 }
 
+fn peak_cells(floor: Int, name: Str, header: Header) -> Text {
+  "{floor},{name},{header.direction},{header.run}"
+}
+
 fn peaks_csv(peaks: [Peak]) -> Text {
-  var text = "floor,peak,direction,run,{load_columns}\n"
+  var text = "{peak_columns},{load_columns}\n"
   for peak in peaks.sorted_by(peak => peak.floor) {
-    text += "{peak.floor},{peak.measure.name},{peak.header.direction},{peak.header.run},"
-    text += "{load_cells(peak.load)}\n"
+    text += "{peak_cells(peak.floor, peak.measure.name, peak.header)},{load_cells(peak.load)}\n"
+  }
+
+  text
+}
+
+fn total_peaks_csv(peaks: [TotalPeak]) -> Text {
+  var text = "{peak_columns},{total_columns}\n"
+  for peak in peaks.sorted_by(peak => peak.floor) {
+    text += "{peak_cells(peak.floor, peak.measure.name, peak.header)},{total_cells(peak.total)}\n"
   }
 
   text
@@ -72,6 +86,16 @@ fn dead_taps_csv(study: Study) -> Text {
   out.take_text()
 }
 
+fn total_files(study: Study) -> List<(Text, Text)> {
+  if study.layout.real is none { return [] }
+
+  worst = TotalMeasure.all.flat_map(measure => study.worst_totals(measure))
+  [
+    ("total-worst.csv", total_peaks_csv(worst)),
+    ("total-peaks.csv", total_peaks_csv(study.total_peaks)),
+  ]
+}
+
 // Returns the name and the text of each file that's about the whole log.
 pub fn summary_files(study: Study) -> List<(Text, Text)> {
   [
@@ -80,7 +104,7 @@ pub fn summary_files(study: Study) -> List<(Text, Text)> {
     ("runs.csv", runs_csv(study)),
     ("dead-taps.csv", dead_taps_csv(study)),
     ("notices.txt", study.notices.map(notice => "{notice.message()}\n").join("")),
-  ]
+  ] + total_files(study)
 }
 
 fn scaled_q(study: Study) -> F64 {

@@ -7,6 +7,7 @@ import ./reduce { DeadTap, Reduced }
 import ./runs { Collector }
 import ./scans { Scanner, Time }
 import ./taps { Tap }
+import ./total_peaks { TotalMeasure, TotalPeak }
 import ./tubing { RunNumber }
 
 // The table names a sensor that the log doesn't have.
@@ -50,7 +51,7 @@ pub spec fn Intake.after(self, entry: Entry) -> Intake {
 
 pub type Study {
   pub readonly model: List<Tap>,
-  layout: Layout,
+  pub readonly layout: Layout,
   limits: Limits,
 
   // The dynamic pressure that all loads are scaled to. If none was chosen, it's that of the first
@@ -60,6 +61,7 @@ pub type Study {
   last_run: RunNumber? = none,
   pub readonly runs: List<RunSummary> = [],
   pub readonly peaks: List<Peak> = [],
+  pub readonly total_peaks: List<TotalPeak> = [],
   pub readonly notices: List<Notice> = [],
 
   // How far the entries that were added have got.
@@ -274,6 +276,7 @@ pub fn Study.reduce_next(edit self, log_has_ended: Bool) -> Reduced? {
     })
 
     @peaks.append(reduced.peaks())
+    if reduced.totals is some(totals) { @total_peaks.extend(totals.peaks) }
     @reductions = proof_only(@reductions + [reduced])
     return reduced
   }
@@ -297,6 +300,11 @@ pub fn Study.worst(self, measure: Measure) -> List<Peak> {
   floors = @layout.floors()
   proof keeps_floors_in_order(floors, floor => peaks.worst_of(@peaks, floor, measure))
   floors.filter_map(floor => peaks.worst_of(@peaks, floor, measure))
+}
+
+// Returns the worst peak of each floor's totals by this measure, from the lowest floor up.
+pub fn Study.worst_totals(self, measure: TotalMeasure) -> List<TotalPeak> {
+  @layout.floors().filter_map(floor => total_peaks.worst_of(@total_peaks, floor, measure))
 }
 
 proof fn keeps_floors_in_order(floors: [Int], worst_on: fn(Int) -> Peak?) {

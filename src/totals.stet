@@ -1,14 +1,13 @@
 // Adds up everything on and above each floor, one instant at a time.
 import ./building { Level }
-import ./loads { Amount, Floor, Load, Sums, TooLarge }
+import ./loads { Floor, Sums, TooLarge, Total }
+import ./log { Header }
 import ./scans { Scan, Time }
+import ./total_peaks { TotalMeasure, TotalPeak }
 
-// What a floor and those above it carry at one instant. `moment` is the size of (mx, my), the
-// overturning about that floor's bottom.
-pub data Total { load: Load, moment: Amount, mx: Amount, my: Amount }
-
-// One run's totals. `base` has the lowest floor's at each sample.
-pub data Totals { base: List<Total> }
+// One run's totals. `base` has the lowest floor's at each sample, and `peaks` has every measure's
+// for each floor.
+pub data Totals { base: List<Total>, peaks: List<TotalPeak> }
 
 // What's above a floor acts at its top, and so also overturns it about its bottom.
 fn stacked(own: Sums, height: F64, above: Sums) -> Sums {
@@ -47,12 +46,23 @@ fn add_floor(level: Level, floor: Floor, samples: [Scan], edit sums: [Sums]) -> 
   record
 }
 
-// `floors` has an item for each level. They're added from the top down, so that only one floor's
-// totals are in memory at a time.
-pub fn add_up(levels: [Level], floors: [Floor], samples: [Scan]) -> Totals {
+fn peaks_of(header: Header, floor: Int, record: [Total]) -> List<TotalPeak> {
+  TotalMeasure.all.map(measure => {
+    TotalPeak { header, floor, measure, total: record[total_peaks.find_peak(record, measure)] }
+  })
+}
+
+// `floors` has an item for each level. They're added from the top down, so that each one's totals
+// can be dropped once its peaks are found.
+pub fn add_up(header: Header, levels: [Level], floors: [Floor], samples: [Scan]) -> Totals {
   require floors.size == levels.size
 
-  var sums = List.filled(samples.size, loads.no_load), record = List<Total>()
-  for at, level in reverse levels { record = add_floor(level, floors[at], samples, edit sums) }
-  Totals { base: record }
+  var sums = List.filled(samples.size, loads.no_load)
+  var record = List<Total>(), peaks = List<TotalPeak>()
+  for at, level in reverse levels {
+    record = add_floor(level, floors[at], samples, edit sums)
+    peaks.append(peaks_of(header, level.floor, record))
+  }
+
+  Totals { base: record, peaks }
 }

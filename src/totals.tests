@@ -1,6 +1,7 @@
 import ./building { Building }
 import ./cover
 import ./layout { Layout }
+import ./loads { Amount, Load }
 import ./taps { Tap }
 
 const columns = "tap,face,floor,x,y,z,facing,area,sensor,changes,bottom,top\n"
@@ -22,13 +23,34 @@ fn tower(tap_rows: Str, floor_rows: Str) -> Tower {
 
 fn Tower.totals(self, readings: [List<F64>]) -> Totals {
   samples = List.filled_by(readings.size, at => Scan { time: Time(at), pressures: readings[at] })
-  add_up(@levels, @floors, samples)
+  add_up(Header { run: 1, direction: 0.0, q: 1.0 }, @levels, @floors, samples)
 }
 
 test "a push along +x overturns about +y, and one along +y about -x" {
   corner = tower("W,w,1,0,0,0,180,1,1,,4,10\nS,s,1,0,0,0,270,1,2,,5,9\n", "1,2,5\n2,5,6\n3,6,10")
   load = Load { time: 0, force: 5, fx: 3, fy: 4, mz: 0 }
   expect corner.totals([[3.0, 4.0]]).base == [Total { load, moment: 25, mx: -20, my: 15 }]
+}
+
+test "floors that peak at different times aren't added up, and each overturns about its own bottom" {
+  pair = tower("A,w,1,0,0,0,180,1,1,,0,2\nB,w,1,0,0,0,180,1,2,,2,6\n", "1,0,2\n2,2,6")
+  peaks = pair.totals([[40.0, 5.0], [10.0, 30.0], [30.0, 10.0]]).peaks
+  found = peaks
+    .filter(peak => peak.measure is :force | :moment)
+    .map(
+      peak => (
+        peak.floor,
+        peak.measure,
+        F64(peak.total.load.time),
+        F64(peak.measure.value(peak.total)),
+      )
+    )
+  expect found == [
+    (2, :force, 1.0, 30.0),
+    (2, :moment, 1.0, 60.0),
+    (1, :force, 0.0, 45.0),
+    (1, :moment, 1.0, 130.0),
+  ]
 }
 
 test "totals are added up before they're rounded" {
