@@ -664,6 +664,20 @@ test "each real floor takes its piece of each wall, even a dead tap's" with scen
           1         90    2  2.683282  -2.400000   1.200000   0.060000
           2          0    1  1.382932   1.350000  -0.300000  -0.015000
           3          0    1  2.846050   2.700000  -0.900000  -0.045000
+      Worst direction at the base
+        peak  direction  run      value
+       force          0    1   5.531727
+      fx_max          0    1   5.400000
+      fx_min         90    2  -4.000000
+      fy_max         90    2   3.200000
+      fy_min          0    1  -1.600000
+      mz_max         90    2   0.160000
+      mz_min          0    1  -0.080000
+      moment          0    1   1.302920
+      mx_max          0    1   0.400000
+      mx_min         90    2  -0.640000
+      my_max          0    1   1.240000
+      my_min         90    2  -0.760000
       Covered for 1 dead tap: see dead-taps.csv
 
       """
@@ -683,7 +697,7 @@ test "without --floors, the table's heights are ignored" with scenarios {
   table = example_walls.replace("0.2,0.4", each("0.2,0.4", "roof,", "9,1"))
   with_floors(table, example_floors, example_log, () => {
     expect run_command("taps log out") == CommandResult { stdout: example_summary }
-    for name in ["base/run-1", "total-peaks", "total-worst"] {
+    for name in ["base/run-1", "total-peaks", "total-worst", "load-cases"] {
       expect read_file("out/{name}.csv") is none
     }
   })
@@ -735,6 +749,20 @@ test "the results cover exactly the real floors, even one with no wall" with sce
          11          0    1  4000.000000  4000.000000  0.000000  -8000.000000
          12          0    1  4200.000000  4200.000000  0.000000  -7800.000000
          14         20    2  3600.000000  3600.000000  0.000000   3600.000000
+      Worst direction at the base
+        peak  direction  run          value
+       force          0    1    8800.000000
+      fx_max          0    1    8800.000000
+      fx_min         20    2    -800.000000
+      fy_max          0    1       0.000000
+      fy_min          0    1       0.000000
+      mz_max         20    2    1600.000000
+      mz_min          0    1  -15200.000000
+      moment         20    2   89600.000000
+      mx_max          0    1       0.000000
+      mx_min          0    1       0.000000
+      my_max         20    2   89600.000000
+      my_min         20    2  -38400.000000
 
       """
     expect floor_column("peaks.csv") == odd_floors_times(2 * 7)
@@ -824,6 +852,20 @@ test "a run whose overturning is too large is left out, and doesn't set the Q" w
       floor  direction  run          force              fx        fy        mz
           1         10    2  200000.000000  -200000.000000  0.000000  0.000000
           2         10    2  200000.000000  -200000.000000  0.000000  0.000000
+      Worst direction at the base
+        peak  direction  run              value
+       force         10    2      400000.000000
+      fx_max         10    2     -100000.000000
+      fx_min         10    2     -400000.000000
+      fy_max         10    2           0.000000
+      fy_min         10    2           0.000000
+      mz_max         10    2           0.000000
+      mz_min         10    2           0.000000
+      moment         10    2   400000000.000000
+      mx_max         10    2           0.000000
+      mx_min         10    2           0.000000
+      my_max         10    2  -100000000.000000
+      my_min         10    2  -400000000.000000
       {see_notices}
       """
   })
@@ -860,4 +902,87 @@ test "each floor's totals have twelve peaks in each run, and over all runs" with
     expect peaks[0] == worst[0]
     expect peaks[1].starts_with("-1,force,0,1,1.") and peaks[13].starts_with("-1,force,20,2,5.")
   })
+}
+
+test "a rejected sample shifts no load case, and a tie goes to the earlier run" with scenarios {
+  table = """
+    tap,face,floor,x,y,z,facing,area,sensor,changes,bottom,top
+    N1,north,1,2,3,4.5,90,18,1,,0,9
+
+    """
+  text = """
+    SENSORS 1 RANGE 500
+    ZERO 0 0
+    RUN 1 DIRECTION 80 Q 100
+    SAMPLE 1 10
+    SAMPLE 2 400 400
+    SAMPLE 3 50
+    SAMPLE 4 -20
+    RUN 2 DIRECTION 100 Q 100
+    SAMPLE 5 -30
+    SAMPLE 6 50
+    SAMPLE 7 0
+    ZERO 8 0
+
+    """
+  with_floors(table, "floor,bottom,top\n1,0,3\n2,3,6\n3,6,9\n", "", () => {
+    result = reduce_text(text, "--floors floors")
+    expect_notices(result, ["line 5: sample rejected: it has 2 values, not 1"])
+    expect result.stdout == """
+      Worst direction for each floor, in N and N m, at a dynamic pressure of 100 Pa
+      floor  direction  run       force        fx           fy           mz
+          1         80    1  300.000000  0.000000  -300.000000  -600.000000
+          2         80    1  300.000000  0.000000  -300.000000  -600.000000
+          3         80    1  300.000000  0.000000  -300.000000  -600.000000
+      Worst direction at the base
+        peak  direction  run         value
+       force         80    1    900.000000
+      fx_max         80    1      0.000000
+      fx_min         80    1      0.000000
+      fy_max        100    2    540.000000
+      fy_min         80    1   -900.000000
+      mz_max        100    2   1080.000000
+      mz_min         80    1  -1800.000000
+      moment         80    1   4050.000000
+      mx_max         80    1   4050.000000
+      mx_min        100    2  -2430.000000
+      my_max         80    1      0.000000
+      my_min         80    1      0.000000
+      {see_notices}
+      """
+    expect read_file("out/load-cases.csv")?.lines()[1]
+      == "1,force,80,1,3.000000,300.000000,0.000000,-300.000000,-600.000000"
+  })
+}
+
+test "a load case is one instant on every floor, and not each floor's own peak" with scenarios {
+  with_floors(low_and_high, odd_floors, two_winds, () => {
+    expect run_command("{on_floors} --q 100").exit_code == 0
+    rows = (read_file("out/load-cases.csv") else "").lines()
+    expect rows[..5].join("\n") == """
+      floor,peak,direction,run,time,force,fx,fy,mz
+      -1,force,0,1,1.000000,0.000000,0.000000,0.000000,0.000000
+      11,force,0,1,1.000000,4000.000000,4000.000000,0.000000,-8000.000000
+      12,force,0,1,1.000000,4200.000000,4200.000000,0.000000,-7800.000000
+      14,force,0,1,1.000000,600.000000,600.000000,0.000000,600.000000
+      """
+
+    // Each case is the instant that total-worst.csv gives for the base, even where there's a tie.
+    var expected = List<Text>()
+    for peak in (read_file("out/total-worst.csv") else "").lines()[1..13] {
+      [_, name, direction, run, time, ..] = peak.split(',').list() else panic("it has 12 cells")
+      for floor in [-1, 11, 12, 14] {
+        record = (read_file("out/floor-{floor}/run-{run}.csv") else "").lines()
+        load =
+          record.first_where(row => row.starts_with("{time},")) else panic("it has each sample")
+        expected.push("{floor},{name},{direction},{run},{load}")
+      }
+    }
+
+    expect rows[1..].join("\n") == expected.join("\n")
+  })
+}
+
+test "whatever fails, the real floors' results are all there or not there" with scenarios {
+  with_floors(example_walls, example_floors, example_log, () => check_all_or_nothing(on_floors))
 }

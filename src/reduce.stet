@@ -8,6 +8,7 @@ import ./layout { Layout, Plan }
 import ./runs { Run }
 import ./scans { Scan }
 import ./taps { Tap }
+import ./total_peaks { FloorLoad, LoadCase, TotalMeasure }
 import ./totals { Totals }
 import ./tubing { Sensor }
 
@@ -253,4 +254,14 @@ pub fn Reduced.peaks(self) -> List<Peak> {
   }
 
   found
+}
+
+// Returns a case for each of the base's peaks in this run, if it has totals.
+pub fn Reduced.load_cases(self) -> List<LoadCase> {
+  added = @totals else return []
+  TotalMeasure.all.map(measure => {
+    at = total_peaks.find_peak(added.base, measure)
+    own = @records.map(record => FloorLoad { floor: record.floor, load: record.loads[at] })
+    LoadCase { header: @header, measure, base: added.base[at], loads: own }
+  })
 }

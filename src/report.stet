@@ -5,7 +5,7 @@ import ./loads { Load, Total }
 import ./log { Header }
 import ./peaks { Measure, Peak }
 import ./study { Study }
-import ./total_peaks { TotalMeasure, TotalPeak }
+import ./total_peaks { LoadCase, TotalMeasure, TotalPeak }
 
 const load_columns = "time,force,fx,fy,mz"
 const peak_columns = "floor,peak,direction,run"
@@ -46,6 +46,17 @@ fn total_peaks_csv(peaks: [TotalPeak]) -> Text {
   var text = "{peak_columns},{total_columns}\n"
   for peak in peaks.sorted_by(peak => peak.floor) {
     text += "{peak_cells(peak.floor, peak.measure.name, peak.header)},{total_cells(peak.total)}\n"
+  }
+
+  text
+}
+
+fn load_cases_csv(cases: [LoadCase]) -> Text {
+  var text = "{peak_columns},{load_columns}\n"
+  for case in cases {
+    for own in case.loads {
+      text += "{peak_cells(own.floor, case.measure.name, case.header)},{load_cells(own.load)}\n"
+    }
   }
 
   text
@@ -93,6 +104,7 @@ fn total_files(study: Study) -> List<(Text, Text)> {
   [
     ("total-worst.csv", total_peaks_csv(worst)),
     ("total-peaks.csv", total_peaks_csv(study.total_peaks)),
+    ("load-cases.csv", load_cases_csv(study.worst_cases())),
   ]
 }
 
@@ -126,7 +138,19 @@ fn footnotes(study: Study) -> Text {
   text
 }
 
-// What's printed at the end: the worst direction for each floor.
+fn base_table(study: Study) -> Text {
+  if study.layout.real is none { return "" }
+
+  var rows: List<List<Text>> = [["peak", "direction", "run", "value"]]
+  for case in study.worst_cases() {
+    value = case.measure.value(case.base)
+    rows.push([case.measure.name, "{case.header.direction}", "{case.header.run}", "{value}"])
+  }
+
+  "Worst direction at the base\n" + unicode.format_table(rows, [unicode.Align.right; 4])
+}
+
+// What's printed at the end: the worst direction for each floor, and for the base.
 pub fn summary(study: Study) -> Text {
   var rows: List<List<Text>> = [["floor", "direction", "run", "force", "fx", "fy", "mz"]]
   for peak in study.worst(:force) {
@@ -144,5 +168,6 @@ pub fn summary(study: Study) -> Text {
 
   "Worst direction for each floor, in N and N m, at a dynamic pressure of {scaled_q(study)} Pa\n"
     + unicode.format_table(rows, [unicode.Align.right; 7])
+    + base_table(study)
     + footnotes(study)
 }

@@ -7,7 +7,7 @@ import ./reduce { DeadTap, Reduced }
 import ./runs { Collector }
 import ./scans { Scanner, Time }
 import ./taps { Tap }
-import ./total_peaks { TotalMeasure, TotalPeak }
+import ./total_peaks { LoadCase, TotalMeasure, TotalPeak }
 import ./tubing { RunNumber }
 
 // The table names a sensor that the log doesn't have.
@@ -62,6 +62,7 @@ pub type Study {
   pub readonly runs: List<RunSummary> = [],
   pub readonly peaks: List<Peak> = [],
   pub readonly total_peaks: List<TotalPeak> = [],
+  load_cases: List<LoadCase> = [],
   pub readonly notices: List<Notice> = [],
 
   // How far the entries that were added have got.
@@ -277,6 +278,7 @@ pub fn Study.reduce_next(edit self, log_has_ended: Bool) -> Reduced? {
 
     @peaks.append(reduced.peaks())
     if reduced.totals is some(totals) { @total_peaks.extend(totals.peaks) }
+    @load_cases.append(reduced.load_cases())
     @reductions = proof_only(@reductions + [reduced])
     return reduced
   }
@@ -305,6 +307,11 @@ pub fn Study.worst(self, measure: Measure) -> List<Peak> {
 // Returns the worst peak of each floor's totals by this measure, from the lowest floor up.
 pub fn Study.worst_totals(self, measure: TotalMeasure) -> List<TotalPeak> {
   @layout.floors().filter_map(floor => total_peaks.worst_of(@total_peaks, floor, measure))
+}
+
+// Returns the load case for each of the base's worst peaks in turn.
+pub fn Study.worst_cases(self) -> List<LoadCase> {
+  TotalMeasure.all.filter_map(measure => total_peaks.worst_case(@load_cases, measure))
 }
 
 proof fn keeps_floors_in_order(floors: [Int], worst_on: fn(Int) -> Peak?) {

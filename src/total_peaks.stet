@@ -1,6 +1,6 @@
 // Finds the peaks of totals. A peak is always a whole Total from one instant. The floors' own
 // peaks, which come at different times, are never added up.
-import ./loads { Amount, Total }
+import ./loads { Amount, Load, Total }
 import ./log { Header }
 
 pub table TotalMeasure | seeks_least: Bool {
@@ -19,6 +19,11 @@ pub table TotalMeasure | seeks_least: Bool {
 }
 
 pub data TotalPeak { header: Header, floor: Int, measure: TotalMeasure, total: Total }
+
+pub data FloorLoad { floor: Int, load: Load }
+
+// A peak at the base, and every floor's own load at that instant, from the lowest floor up.
+pub data LoadCase { header: Header, measure: TotalMeasure, base: Total, loads: List<FloorLoad> }
 
 pub spec fn is_worse(measure: TotalMeasure, a: Total, b: Total) -> Bool {
   match measure {
@@ -82,4 +87,21 @@ pub fn worst_of(peaks: [TotalPeak], floor: Int, measure: TotalMeasure) -> TotalP
 
   rivals = peaks.filter(peak => peak.floor == floor and peak.measure == measure)
   rivals.max_by(peak => measure.severity(peak.total))
+}
+
+// Returns the case with the worst base over all runs. A tie goes to the earliest.
+pub fn worst_case(cases: [LoadCase], measure: TotalMeasure) -> LoadCase? {
+  claim (result is none) == cases.all(case => case.measure != measure)
+  claim if result is some(worst) {
+    worst.measure == measure and any case in cases { identical(case, worst) }
+  }
+
+  claim if result is some(worst) {
+    every case in cases {
+      if case.measure == measure { not is_worse(measure, case.base, worst.base) }
+    }
+  }
+
+  rivals = cases.filter(case => case.measure == measure)
+  rivals.max_by(case => measure.severity(case.base))
 }
