@@ -6,8 +6,14 @@ pub data Span { bottom: Coordinate, top: Coordinate } where bottom < top
 
 pub fn Span.height(self) -> Meters { @top - @bottom }
 
+pub spec fn Span.units_shared_with(self, other: Span) -> Int {
+  max(min(@top.units, other.top.units) - max(@bottom.units, other.bottom.units), 0)
+}
+
 // Returns the heights that are in both, or none if the two at most touch.
 pub fn Span.overlap(self, other: Span) -> Span? {
+  claim @units_shared_with(other) == if result is some(both) { both.height().units } else { 0 }
+
   bottom = max(@bottom, other.bottom)
   top = min(@top, other.top)
   if bottom < top { Span { bottom, top } } else { none }
@@ -32,10 +38,17 @@ spec fn is_inside(span: Span, levels: [Level]) -> Bool {
     and span.top <= levels[levels.size - 1].span.top
 }
 
+spec fn units_taken(wall: Span, levels: [Level]) -> Int {
+  levels.sum(level => wall.units_shared_with(level.span))
+}
+
 // `walls` has an item for each tap, in the table's order.
 pub type Building { pub readonly levels: List<Level>, pub readonly walls: List<Wall> }
   claim are_stacked(@levels)
   claim every wall in @walls { is_inside(wall.span, @levels) }
+
+  // No wall is lost or counted twice: the floors' pieces of it add up to exactly its height.
+  claim every wall in @walls { units_taken(wall.span, @levels) == wall.span.height().units }
 
 // Heights are read as text, so that a bad one can be blamed on its floor or its tap.
 data LevelRow { floor: Int, bottom: Text?, top: Text? }
@@ -128,5 +141,22 @@ pub fn Building.new(take levels: List<Level>, take walls: List<Wall>) -> Buildin
     }
   }
 
+  prove every wall in walls { units_taken(wall.span, levels) == wall.span.height().units } by {
+    take_as_one(wall.span, levels)
+  }
+
   Building { levels, walls }
+}
+
+// Between them, stacked floors take as much of a wall as one floor of their whole height would.
+proof fn take_as_one(wall: Span, levels: [Level]) {
+  require are_stacked(levels)
+
+  spec bottom = levels[0].span.bottom.units
+  spec top = levels[levels.size - 1].span.top.units
+  claim bottom < top
+  claim units_taken(wall, levels)
+    == max(min(wall.top.units, top) - max(wall.bottom.units, bottom), 0)
+
+  if levels.size > 1 { take_as_one(wall, levels[..levels.size - 1]) }
 }

@@ -8,11 +8,31 @@ pub data Piece { tap: Size, part: F64, arm: F64 = 0.0 }
 
 pub data Plan { floor: Int, pieces: List<Piece> }
 
+// The floor has one piece of each wall that it shares some height with, in proportion to that
+// height.
+spec fn Plan.is_cut_from(self, level: Level, walls: [Wall]) -> Bool {
+  @floor == level.floor
+    and @pieces.map(piece => Int(piece.tap))
+      == range_list(0, walls.size).filter(tap => walls[tap].span.units_shared_with(level.span) > 0)
+    and every piece in @pieces {
+      piece.tap < walls.size and identical(piece.part, part_of(walls[piece.tap].span, level.span))
+    }
+}
+
+spec fn part_of(wall: Span, level: Span) -> F64 {
+  F64(wall.units_shared_with(level)) / F64(wall.top.units - wall.bottom.units)
+}
+
 // `real` is none if the floors are those that the tap table names.
 pub type Layout { pub readonly plans: List<Plan>, pub readonly real: Building? = none }
   // From the lowest floor up.
   claim every i in 0..@plans.size {
     every j in 0..i { @plans[j].floor < @plans[i].floor }
+  }
+
+  claim if @real is some(real) {
+    @plans.size == real.levels.size
+      and every at, level in real.levels { @plans[at].is_cut_from(level, real.walls) }
   }
 
 // The floor takes the whole wall of each tap that the table puts on it.
@@ -37,7 +57,7 @@ fn piece_of(tap: Size, wall: Span, level: Span) -> Piece? {
 
 // The floor takes the piece of each wall that's between its own bottom and top.
 fn plan_by_height(level: Level, walls: [Wall]) -> Plan {
-  claim result.floor == level.floor
+  claim result.is_cut_from(level, walls)
 
   var pieces = List<Piece>()
   for tap, wall in walls {
@@ -49,7 +69,7 @@ fn plan_by_height(level: Level, walls: [Wall]) -> Plan {
 
 // The floors that the tap table names.
 pub fn Layout.of_table(model: [Tap]) -> Layout {
-  claim result.floors() == taps.floors(model)
+  claim result.real is none and result.floors() == taps.floors(model)
   claim every plan in result.plans { identical(plan, plan_by_table(plan.floor, model)) }
 
   Layout { plans: taps.floors(model).map(floor => plan_by_table(floor, model)) }
@@ -58,9 +78,7 @@ pub fn Layout.of_table(model: [Tap]) -> Layout {
 // The real floors, whatever the tap table names.
 pub fn Layout.of_building(model: [Tap], real: Building) -> Layout {
   require real.walls.map(wall => wall.tap) == model.map(tap => tap.name)
-  claim result.plans.size == real.levels.size and every at, level in real.levels {
-    identical(result.plans[at], plan_by_height(level, real.walls))
-  }
+  claim result.real is some(kept) and identical(kept, real)
 
   Layout { plans: real.levels.map(level => plan_by_height(level, real.walls)), real }
 }
