@@ -95,6 +95,20 @@ pub spec fn is_record_of(
   record.size == samples.size and every i, load in record { is_total(load, terms, samples[i]) }
 }
 
+pub spec fn Floor.follows(
+  self,
+  plan: Plan,
+  taps: [Tap],
+  shares: [List<Share>],
+  sensors: [Sensor?],
+  scale: F64,
+) -> Bool {
+  @number == plan.floor and identical(@terms, terms_on(plan.pieces, taps, shares, sensors, scale))
+}
+
+// The floor's own loads at this sample, which its record has rounded.
+pub spec fn Floor.unrounded(self, sample: Scan) -> Sums { total(@terms, sample) }
+
 // `shares` and `sensors` have an item for each tap. Every load is multiplied by `scale`.
 pub fn Floor.new(
   plan: Plan,
@@ -103,8 +117,7 @@ pub fn Floor.new(
   sensors: [Sensor?],
   scale: F64,
 ) -> Floor {
-  claim result.number == plan.floor
-  claim identical(result.terms, terms_on(plan.pieces, taps, shares, sensors, scale))
+  claim result.follows(plan, taps, shares, sensors, scale)
 
   var terms = List<Term>()
   for piece in plan.pieces {
@@ -157,7 +170,7 @@ pub fn Sums.load(self, time: Time) -> Load? {
 }
 
 pub fn Floor.sums_at(self, sample: Scan) -> Sums {
-  claim identical(result, total(@terms, sample))
+  claim identical(result, @unrounded(sample))
 
   var sums = no_load
   for done, term in @terms {
