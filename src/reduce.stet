@@ -8,7 +8,7 @@ import ./layout { Layout, Plan }
 import ./runs { Run }
 import ./scans { Scan }
 import ./taps { Tap }
-import ./total_peaks { FloorLoad, LoadCase, TotalMeasure }
+import ./total_peaks { FloorLoad, LoadCase, TotalMeasure, TotalPeak }
 import ./totals { Totals }
 import ./tubing { Sensor }
 
@@ -23,6 +23,7 @@ pub data Workings {
   faults: List<Fault?>,
   shares: List<List<Share>>,
   corrected: List<Scan>,
+  floors: List<Floor>,
 }
 
 pub data Reduced {
@@ -85,6 +86,23 @@ spec fn Workings.gives(
   }
 }
 
+// Real floors have totals, made from the same terms and samples as their records.
+spec fn Workings.gives_totals(
+  self,
+  added: Totals?,
+  model: [Tap],
+  layout: Layout,
+  scale: F64,
+) -> Bool {
+  real = layout.real else return added is none
+  added is some(found)
+    and found.come_from(real.levels, @floors, @corrected)
+    and @floors.size == layout.plans.size
+    and every at, plan in layout.plans {
+      @floors[at].follows(plan, model, @shares, @sensors, scale)
+    }
+}
+
 // Just the dead taps are reported, each with the shares that were really used.
 spec fn Workings.is_told_by(self, dead_taps: [DeadTap]) -> Bool {
   dead_taps.map(dead => Int(dead.tap))
@@ -116,8 +134,19 @@ pub spec fn Reduced.comes_from(
     and @workings.covers_for_faults(model)
     and @workings.has_no_drift(run)
     and @workings.gives(@records, model, layout.plans, target_q / run.header.q)
+    and @workings.gives_totals(@totals, model, layout, target_q / run.header.q)
     and @workings.is_told_by(@dead_taps)
     and @saturated_taps == model.filter(tap => saturates_in(run, tap)).map(tap => tap.name)
+}
+
+// The totals are of this run and these floors, and each record keeps time with the base's.
+pub spec fn Reduced.is_in_step(self) -> Bool {
+  added = @totals else return true
+  added.records.map(record => record.floor) == @records.map(record => record.floor)
+    and every peak in added.peaks { identical(peak.header, @header) }
+    and every record in @records {
+      record.loads.map(load => load.time) == added.base.map(total => total.load.time)
+    }
 }
 
 // Loads are scaled to what they'd be at the dynamic pressure `target_q`.
@@ -131,7 +160,7 @@ pub fn reduce(
   proved require taps.never_clash(model)
   claim tubing.wiring never failed
   claim if succeeds {
-    result.records.map(record => record.floor) == layout.floors()
+    result.records.map(record => record.floor) == layout.floors() and result.is_in_step()
   }
 
   claim if succeeds {
@@ -208,9 +237,10 @@ pub fn reduce(
     dead_taps.push(DeadTap { tap, sensor: sensors[tap], fault, shares: shares[tap] })
   }
 
-  spec workings = Workings { sensors, faults, shares, corrected: run.samples }
+  spec workings = Workings { sensors, faults, shares, corrected: run.samples, floors }
   prove workings.covers_for_faults(model)
   prove workings.gives(records, model, layout.plans, scale)
+  prove workings.gives_totals(added, model, layout, scale)
   prove workings.is_told_by(dead_taps)
   Reduced {
     header: run.header,
@@ -256,8 +286,45 @@ pub fn Reduced.peaks(self) -> List<Peak> {
   found
 }
 
+// Whether this peak's total is one that its floor really had, in the run that it names.
+pub spec fn Reduced.has_total_of(self, peak: TotalPeak) -> Bool {
+  identical(peak.header, @header)
+    and @totals is some(added)
+    and totals.has_total_of(added.records, peak)
+}
+
+// Whether each floor has a peak for this measure that none of its totals is worse than.
+pub spec fn Reduced.totals_are_within(self, found: [TotalPeak], measure: TotalMeasure) -> Bool {
+  added = @totals else return true
+  every record in added.records { record.is_within(found, measure) }
+}
+
+// Whether this case is one sample of the run that it names, at the base and on every floor.
+pub spec fn Reduced.has_instant_of(self, case: LoadCase) -> Bool {
+  identical(case.header, @header)
+    and case.loads.map(own => own.floor) == @records.map(record => record.floor)
+    and every own in case.loads { own.load.time == case.base.load.time }
+    and @totals is some(added)
+    and any at, total in added.base {
+      total == case.base and every i, own in case.loads { @records[i].loads.get(at) == own.load }
+    }
+}
+
+// Whether there's a case for this measure that no instant at the base is worse than.
+pub spec fn Reduced.base_is_within(self, cases: [LoadCase], measure: TotalMeasure) -> Bool {
+  added = @totals else return true
+  any case in cases {
+    case.measure == measure
+      and every total in added.base { not total_peaks.is_worse(measure, total, case.base) }
+  }
+}
+
 // Returns a case for each of the base's peaks in this run, if it has totals.
 pub fn Reduced.load_cases(self) -> List<LoadCase> {
+  proved require @is_in_step()
+  claim every case in result { @has_instant_of(case) }
+  claim every measure: TotalMeasure { @base_is_within(result, measure) }
+
   added = @totals else return []
   TotalMeasure.all.map(measure => {
     at = total_peaks.find_peak(added.base, measure)

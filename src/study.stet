@@ -137,6 +137,26 @@ pub type Study {
     }
   }
 
+  // So are the peaks of its totals, and its load cases.
+  claim every peak in @total_peaks {
+    any reduced in @reductions { reduced.has_total_of(peak) }
+  }
+
+  claim every case in @load_cases {
+    any reduced in @reductions { reduced.has_instant_of(case) }
+  }
+
+  claim every reduced in @reductions {
+    every measure: TotalMeasure {
+      reduced.totals_are_within(@total_peaks, measure)
+        and reduced.base_is_within(@load_cases, measure)
+    }
+  }
+
+  claim every reduced in @reductions {
+    reduced.records.map(record => record.floor) == @layout.floors() and reduced.is_in_step()
+  }
+
   claim taps.never_clash(@model)
 
   // Whatever scan the parser may give next is later than all that the collector holds.
@@ -306,12 +326,60 @@ pub fn Study.worst(self, measure: Measure) -> List<Peak> {
 
 // Returns the worst peak of each floor's totals by this measure, from the lowest floor up.
 pub fn Study.worst_totals(self, measure: TotalMeasure) -> List<TotalPeak> {
-  @layout.floors().filter_map(floor => total_peaks.worst_of(@total_peaks, floor, measure))
+  // Each is a total that its floor had, and no instant of any reduced run had a worse one.
+  claim every peak in result {
+    peak.measure == measure and any reduced in @reductions { reduced.has_total_of(peak) }
+  }
+
+  claim every reduced in @reductions { reduced.totals_are_within(result, measure) }
+
+  // No floor has a milder one beside it.
+  claim every peak in result {
+    identical(total_peaks.worst_of(@total_peaks, peak.floor, measure), some(peak))
+  }
+
+  floors = @layout.floors()
+  worst = floors.filter_map(floor => total_peaks.worst_of(@total_peaks, floor, measure))
+  prove every reduced in @reductions {
+    reduced.totals is not some(added) or every record in added.records { floors.has(record.floor) }
+  }
+
+  prove every peak in @total_peaks {
+    if peak.measure == measure and floors.has(peak.floor) {
+      any kept in worst {
+        kept.floor == peak.floor
+          and kept.measure == measure
+          and not total_peaks.is_worse(measure, peak.total, kept.total)
+      }
+    }
+  }
+
+  worst
 }
 
 // Returns the load case for each of the base's worst peaks in turn.
 pub fn Study.worst_cases(self) -> List<LoadCase> {
-  TotalMeasure.all.filter_map(measure => total_peaks.worst_case(@load_cases, measure))
+  // Each is one instant on every floor, and no instant of any reduced run was worse at the base.
+  claim every case in result {
+    any reduced in @reductions { reduced.has_instant_of(case) }
+  }
+
+  claim every case in result {
+    every reduced in @reductions { reduced.base_is_within([case], case.measure) }
+  }
+
+  // No measure lacks its case.
+  claim every reduced in @reductions {
+    every measure: TotalMeasure { reduced.base_is_within(result, measure) }
+  }
+
+  worst = TotalMeasure.all.filter_map(measure => total_peaks.worst_case(@load_cases, measure))
+  prove every case in @load_cases {
+    total_peaks.worst_case(@load_cases, case.measure) is some(found)
+      and any kept in worst { identical(kept, found) }
+  }
+
+  worst
 }
 
 proof fn keeps_floors_in_order(floors: [Int], worst_on: fn(Int) -> Peak?) {

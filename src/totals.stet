@@ -162,6 +162,10 @@ pub fn add_up(header: Header, levels: [Level], floors: [Floor], samples: [Scan])
   require floors.size == levels.size, not levels.is_empty()
   claim if succeeds { result.come_from(levels, floors, samples) }
   claim if succeeds {
+    result.base.map(total => total.load.time) == samples.map(sample => sample.time)
+  }
+
+  claim if succeeds {
     every peak in result.peaks { identical(peak.header, header) }
   }
 
