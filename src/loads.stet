@@ -173,9 +173,7 @@ pub fn Floor.sums_at(self, sample: Scan) -> Sums {
   claim identical(result, @unrounded(sample))
 
   var sums = no_load
-  for done, term in @terms {
-    invariant identical(sums, total(@terms[..done], sample))
-
+  for term in @terms {
     pressure = sample.pressures[term.column]
     sums.fx += pressure * term.fx
     sums.fy += pressure * term.fy

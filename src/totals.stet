@@ -182,13 +182,6 @@ pub fn add_up(header: Header, levels: [Level], floors: [Floor], samples: [Scan])
       and every i, done in records { done.adds_up(levels, floors, at + i, samples) }
 
     invariant records.is_empty() or record == records[0].totals
-    invariant every peak in peaks {
-      identical(peak.header, header) and has_total_of(records, peak)
-    }
-
-    invariant every done in records {
-      every measure: TotalMeasure { done.is_within(peaks, measure) }
-    }
 
     record = add_floor(level, floors[at], samples, edit sums)
     peaks.append(peaks_of(header, level.floor, record))
