@@ -35,11 +35,30 @@ pub type Layout { pub readonly plans: List<Plan>, pub readonly real: Building? =
       and every at, level in real.levels { @plans[at].is_cut_from(level, real.walls) }
   }
 
-// The floor takes the whole wall of each tap that the table puts on it.
+// The floor has the whole wall of each tap that the table puts on it, and no other.
+spec fn Plan.follows_table(self, model: [Tap]) -> Bool {
+  @pieces.map(piece => Int(piece.tap))
+      == range_list(0, model.size).filter(tap => model[tap].floor == @floor)
+    and every piece in @pieces { piece.part == 1.0 }
+}
+
+spec fn Layout.has_floor(self, floor: Int) -> Bool {
+  any plan in @plans { plan.floor == floor }
+}
+
+// Whether the walls that are laid out are those of just these taps.
+pub spec fn Layout.is_for(self, model: [Tap]) -> Bool {
+  opaque
+  if @real is some(real) {
+    real.walls.map(wall => wall.tap) == model.map(tap => tap.name)
+  } else {
+    every tap in model { @has_floor(tap.floor) }
+      and every plan in @plans { plan.follows_table(model) and not plan.pieces.is_empty() }
+  }
+}
+
 fn plan_by_table(floor: Int, model: [Tap]) -> Plan {
-  claim result.floor == floor and every piece in result.pieces { piece.part == 1.0 }
-  claim result.pieces.map(piece => Int(piece.tap))
-    == range_list(0, model.size).filter(tap => model[tap].floor == floor)
+  claim result.floor == floor and result.follows_table(model)
 
   var pieces = List<Piece>()
   for at, tap in model {
@@ -69,8 +88,7 @@ fn plan_by_height(level: Level, walls: [Wall]) -> Plan {
 
 // The floors that the tap table names.
 pub fn Layout.of_table(model: [Tap]) -> Layout {
-  claim result.real is none and result.floors() == taps.floors(model)
-  claim every plan in result.plans { identical(plan, plan_by_table(plan.floor, model)) }
+  claim result.real is none and result.is_for(model)
 
   Layout { plans: taps.floors(model).map(floor => plan_by_table(floor, model)) }
 }
@@ -78,7 +96,7 @@ pub fn Layout.of_table(model: [Tap]) -> Layout {
 // The real floors, whatever the tap table names.
 pub fn Layout.of_building(model: [Tap], real: Building) -> Layout {
   require real.walls.map(wall => wall.tap) == model.map(tap => tap.name)
-  claim result.real is some(kept) and identical(kept, real)
+  claim result.real is some(kept) and identical(kept, real) and result.is_for(model)
 
   Layout { plans: real.levels.map(level => plan_by_height(level, real.walls)), real }
 }

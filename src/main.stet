@@ -185,6 +185,8 @@ fn main() -> u8 {
 
   options = cli.read<Options>("tap-reducer") catch e { return cli.report(e) }
   text = io.read_text(options.table.path()) catch e { return complain(2, e.unquoted()) }
+
+  // The heights are read first, so that a row that stops short of them is refused by name.
   var real: Building? = none
   if options.floors is some(file) {
     real = read_building(file, text) catch e { return complain(2, e.message) }

@@ -158,6 +158,7 @@ pub type Study {
   }
 
   claim taps.never_clash(@model)
+  claim @layout.is_for(@model)
 
   // Whatever scan the parser may give next is later than all that the collector holds.
   claim every time: Time {
@@ -178,7 +179,7 @@ pub fn Study.new(
   limits: Limits,
   target_q: F64?,
 ) -> Study {
-  proved require taps.never_clash(model)
+  proved require taps.never_clash(model) and layout.is_for(model)
   claim result.is_new() and identical(result.target_q, target_q)
 
   Study { model, layout, limits, target_q, collector: Collector.new() }
