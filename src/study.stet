@@ -321,8 +321,22 @@ pub fn Study.worst(self, measure: Measure) -> List<Peak> {
   }
 
   floors = @layout.floors()
-  proof keeps_floors_in_order(floors, floor => peaks.worst_of(@peaks, floor, measure))
-  floors.filter_map(floor => peaks.worst_of(@peaks, floor, measure))
+  by_floor = @peaks.group_by(peak => peak.floor)
+  prove every floor in floors {
+    by_floor.get(floor) is not some(group) or every peak in group {
+      any kept in @peaks { identical(kept, peak) }
+    }
+  }
+
+  prove every peak in @peaks {
+    by_floor.get(peak.floor) is some(group) and any kept in group { identical(kept, peak) }
+  }
+
+  proof keeps_floors_in_order(
+    floors,
+    floor => peaks.worst_of(try by_floor.get(floor), floor, measure),
+  )
+  floors.filter_map(floor => peaks.worst_of(try by_floor.get(floor), floor, measure))
 }
 
 // Returns the worst peak of each floor's totals by this measure, from the lowest floor up.
@@ -336,11 +350,24 @@ pub fn Study.worst_totals(self, measure: TotalMeasure) -> List<TotalPeak> {
 
   // No floor has a milder one beside it.
   claim every peak in result {
-    identical(total_peaks.worst_of(@total_peaks, peak.floor, measure), some(peak))
+    every other in result {
+      if other.floor == peak.floor { identical(other, peak) }
+    }
   }
 
   floors = @layout.floors()
-  worst = floors.filter_map(floor => total_peaks.worst_of(@total_peaks, floor, measure))
+  by_floor = @total_peaks.group_by(peak => peak.floor)
+  prove every floor in floors {
+    by_floor.get(floor) is not some(group) or every peak in group {
+      any kept in @total_peaks { identical(kept, peak) }
+    }
+  }
+
+  prove every peak in @total_peaks {
+    by_floor.get(peak.floor) is some(group) and any kept in group { identical(kept, peak) }
+  }
+
+  worst = floors.filter_map(floor => total_peaks.worst_of(try by_floor.get(floor), floor, measure))
   prove every reduced in @reductions {
     reduced.totals is not some(added) or every record in added.records { floors.has(record.floor) }
   }
