@@ -1,7 +1,10 @@
 # Notes
 
 ## Open questions
-None.
+- **What should happen when a dead tap has no working tap on its face within `--reach`?** The ticket
+  doesn't say. Its area can't be dropped (rule 2) or go to a farther tap (rule 13). So for now that
+  run is left out, with a notice that names the tap, as when a whole face is dead. One such tap costs
+  the whole direction, which may be the worst one, and a tap that's always `off` can cost every run.
 
 ## Rules that must always hold
 1. A dead tap's area goes only to working neighbors on the same face.
@@ -20,6 +23,8 @@ None.
     `mz` add up to the base's, and to what they add up to without `--floors`.
 12. Each peak of a total comes from one instant, and no instant had a worse one. A load case is that
     same instant on every floor.
+13. With `--reach`, no dead tap ever takes pressure from a tap that's beyond it.
+14. Without `--reach`, distance alone never keeps a dead tap from being covered for.
 
 ## Other rules
 - Run numbers start from 1 or more, and have to rise. Two runs may have the same direction, and both
@@ -40,13 +45,17 @@ None.
 - Each ZERO stands alone. Several in a row aren't averaged, and a sample uses the nearest on each side.
 - A sample with a zero on only one side uses that zero as it is, and its run gets a notice.
 - A run is left out, with a notice, if it has fewer than 3 samples, the log has no zero, a whole face
-  is dead, or a load or any floor's total is beyond 10^12. If no run is left, nothing is saved.
-- So `--floors` can change which runs are left out, and with that the Q that loads are scaled to.
-  Rule 11 compares loads at the same Q.
+  is dead, a dead tap has no neighbor within `--reach`, or a load or any floor's total is beyond
+  10^12. If no run is left, nothing is saved.
+- So `--floors` and `--reach` can change which runs are left out, and with that the Q that loads are
+  scaled to. Rule 11 compares loads at the same Q.
+- If several of a run's dead taps can't be covered for, its notice is about the first in the table.
 - A table is refused if it ever puts two taps on one sensor, or names a sensor that the log lacks.
 - A sensor that no tap is piped to is ignored, though it still needs a value in every record.
 - Positions are rounded to 0.01 mm, and must be within 2,000 m of the origin along each axis. Areas
   are never rounded. Every tap is on a vertical wall, so there are no roof loads.
+- The reach is rounded like a position, with a tie going to the even digit, so 0.000005 is refused.
+  As for every option, `inf` and anything beyond a float's range (about 10^308) aren't numbers.
 - Face names have to match exactly, so `North` and `north` are two faces.
 - A floor's worst direction is the one with the largest horizontal force at any one instant. Peaks
   are those that were seen, with no statistical fit.
