@@ -1,12 +1,18 @@
 // Covers for dead taps. A dead tap's patch of wall stays where it is, on its own floor, and is
 // divided among its neighbors, each of which lends its pressure to one piece.
-import ./taps { Position, SquareMeters, Tap }
+import ./taps { Meters, Position, SquareMeters, Tap }
 
 // A piece of a tap's area, and the tap whose pressure acts on it, by its position in the table.
 pub data Share { source: Size, area: SquareMeters }
 
 // Every tap on the face of this one is dead.
 pub data DeadFace { tap: Size }
+
+// This dead tap's face has working taps, but they're all beyond the reach.
+pub data OutOfReach { tap: Size }
+
+// How far a dead tap's neighbors may be from it. Where it's optional, none means any distance.
+pub type Reach = Meters where it > 0
 
 spec fn square(n: Int) -> Int { n * n }
 
@@ -30,8 +36,8 @@ pub spec fn can_cover(taps: [Tap], working: [Bool], dead: Int, other: Int) -> Bo
   0 <= other < taps.size and working[other] and taps[other].face == taps[dead].face
 }
 
-// A neighbor is a working tap on the same face that's at most 1.5 times as far away as any other.
-spec fn is_neighbor(taps: [Tap], working: [Bool], dead: Int, source: Int) -> Bool {
+// A near tap is a working one on the same face that's at most 1.5 times as far away as any other.
+spec fn is_near(taps: [Tap], working: [Bool], dead: Int, source: Int) -> Bool {
   can_cover(taps, working, dead, source) and every other in 0..taps.size {
     if can_cover(taps, working, dead, other) {
       4 * distance_squared(taps[dead].position, taps[source].position)
@@ -40,9 +46,32 @@ spec fn is_neighbor(taps: [Tap], working: [Bool], dead: Int, source: Int) -> Boo
   }
 }
 
-fn neighbors_of(taps: [Tap], working: [Bool], dead: Size) -> List<Size> {
+spec fn is_within(reach: Reach?, a: Position, b: Position) -> Bool {
+  reach is not some(limit) or distance_squared(a, b) <= square(limit.units)
+}
+
+// A neighbor is a near tap that's within reach.
+spec fn is_neighbor(taps: [Tap], working: [Bool], reach: Reach?, dead: Int, source: Int) -> Bool {
+  is_near(taps, working, dead, source)
+    and is_within(reach, taps[dead].position, taps[source].position)
+}
+
+// Whether some working tap on this one's face is within reach of it. That may be the tap itself.
+spec fn has_cover(taps: [Tap], working: [Bool], reach: Reach?, tap: Int) -> Bool {
+  any other in 0..taps.size {
+    can_cover(taps, working, tap, other)
+      and is_within(reach, taps[tap].position, taps[other].position)
+  }
+}
+
+fn reaches(reach: Reach?, squared: Int) -> Bool {
+  limit = reach else return true
+  squared <= i128(limit.units) * i128(limit.units)
+}
+
+fn near_taps(taps: [Tap], working: [Bool], dead: Size) -> List<Size> {
   require working.size == taps.size, dead < taps.size
-  claim every source in result { is_neighbor(taps, working, dead, source) }
+  claim every source in result { is_near(taps, working, dead, source) }
   claim result.is_empty()
     == every other in 0..taps.size { not can_cover(taps, working, dead, other) }
 
@@ -71,10 +100,10 @@ fn weight_at(squared: Int) -> Int {
   (1e18 / distance).to_int(low: 1) else panic("the root of an Int is far below 1e18")
 }
 
-fn shares_of(taps: [Tap], working: [Bool], tap: Size) -> List<Share> {
+fn shares_of(taps: [Tap], working: [Bool], reach: Reach?, tap: Size) -> List<Share> {
   require working.size == taps.size, tap < taps.size
-  claim fails == every other in 0..taps.size { not can_cover(taps, working, tap, other) }
-  claim if succeeds { is_shared_out(taps, working, tap, result) }
+  claim succeeds == has_cover(taps, working, reach, tap)
+  claim if succeeds { is_shared_out(taps, working, reach, tap, result) }
   claim every face: Text {
     if succeeds {
       units_held(taps, working, face, result) == units_on(face, taps[tap])
@@ -83,8 +112,11 @@ fn shares_of(taps: [Tap], working: [Bool], tap: Size) -> List<Share> {
 
   if working[tap] { return [Share { source: tap, area: taps[tap].area }] }
 
-  neighbors = neighbors_of(taps, working, tap)
-  if neighbors.is_empty() { fail DeadFace { tap } }
+  near = near_taps(taps, working, tap)
+  if near.is_empty() { fail DeadFace { tap } }
+
+  neighbors = near.filter(other => reaches(reach, squared_gap(taps, tap, other)))
+  if neighbors.is_empty() { fail OutOfReach { tap } }
 
   weights = neighbors.map(neighbor => weight_at(squared_gap(taps, tap, neighbor)))
   areas = taps[tap].area.split_by_weights(weights) else panic("every weight is positive")
@@ -94,13 +126,19 @@ fn shares_of(taps: [Tap], working: [Bool], tap: Size) -> List<Share> {
 spec fn units_in(shares: [Share]) -> Int { shares.sum(share => share.area.units) }
 
 // A working tap keeps its area. A dead one's goes, all of it, to its neighbors and nowhere else.
-pub spec fn is_shared_out(taps: [Tap], working: [Bool], tap: Int, shares: [Share]) -> Bool {
+pub spec fn is_shared_out(
+  taps: [Tap],
+  working: [Bool],
+  reach: Reach?,
+  tap: Int,
+  shares: [Share],
+) -> Bool {
   units_in(shares) == taps[tap].area.units and every share in shares {
     share.area >= 0
       and if working[tap] {
         share.source == tap
       } else {
-        is_neighbor(taps, working, tap, share.source)
+        is_neighbor(taps, working, reach, tap, share.source)
       }
   }
 }
@@ -127,24 +165,22 @@ pub spec fn keeps_area(taps: [Tap], working: [Bool], face: Text, shares: [List<S
 }
 
 // Returns, for each tap, how its area is divided. `working` says which taps aren't dead.
-pub fn share_areas(taps: [Tap], working: [Bool]) -> List<List<Share>> {
+pub fn share_areas(taps: [Tap], working: [Bool], reach: Reach?) -> List<List<Share>> {
   require working.size == taps.size
   claim if succeeds {
     result.size == taps.size
-      and every tap in 0..taps.size { is_shared_out(taps, working, tap, result[tap]) }
+      and every tap in 0..taps.size { is_shared_out(taps, working, reach, tap, result[tap]) }
   }
 
   claim every face: Text {
     if succeeds { keeps_area(taps, working, face, result) }
   }
 
-  // It only gives up if some face has no working tap.
-  claim succeeds == every tap in 0..taps.size {
-    any other in 0..taps.size { can_cover(taps, working, tap, other) }
-  }
+  // It only gives up if some tap has no working tap on its face that's within reach.
+  claim succeeds == every tap in 0..taps.size { has_cover(taps, working, reach, tap) }
 
   var shares = List<List<Share>>()
-  for tap in 0..taps.size { shares.push(shares_of(taps, working, tap)) }
+  for tap in 0..taps.size { shares.push(shares_of(taps, working, reach, tap)) }
 
   shares
 }

@@ -17,7 +17,7 @@ fn floor_of_box(number: Int, working: [Bool] = all_working, scale: F64 = 1.0) ->
   model = read_table(box)
   sensors = model.map(tap => tap.tube.first_sensor)
   plan = layout.Layout.of_table(model).plans[number - 1]
-  Floor.new(plan, model, cover.share_areas(model, working), sensors, scale)
+  Floor.new(plan, model, cover.share_areas(model, working, none), sensors, scale)
 }
 
 fn sample(pressures: [F64]) -> Scan { Scan { time: 1, pressures } }

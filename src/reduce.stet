@@ -1,5 +1,5 @@
 // Takes one run from raw scans to floor loads.
-import ./cover { Share }
+import ./cover { DeadFace, OutOfReach, Reach, Share }
 import ./health { Fault, Limits }
 import ./loads { Floor, Load }
 import ./log { Header }
@@ -59,11 +59,13 @@ spec fn Workings.follows_tubes(self, model: [Tap], run: Run, limits: Limits) -> 
 }
 
 // The areas that are shared out are those of just the taps that were found dead.
-spec fn Workings.covers_for_faults(self, model: [Tap]) -> Bool {
+spec fn Workings.covers_for_faults(self, model: [Tap], reach: Reach?) -> Bool {
   working = @faults.map(fault => fault is none)
   working.size == model.size
     and @shares.size == model.size
-    and every tap in 0..model.size { cover.is_shared_out(model, working, tap, @shares[tap]) }
+    and every tap in 0..model.size {
+      cover.is_shared_out(model, working, reach, tap, @shares[tap])
+    }
     and every face: Text { cover.keeps_area(model, working, face, @shares) }
 }
 
@@ -125,13 +127,14 @@ pub spec fn Reduced.comes_from(
   layout: Layout,
   run: Run,
   limits: Limits,
+  reach: Reach?,
   target_q: F64,
 ) -> Bool {
   opaque
   identical(@header, run.header)
     and @sample_count == run.samples.size
     and @workings.follows_tubes(model, run, limits)
-    and @workings.covers_for_faults(model)
+    and @workings.covers_for_faults(model, reach)
     and @workings.has_no_drift(run)
     and @workings.gives(@records, model, layout.plans, target_q / run.header.q)
     and @workings.gives_totals(@totals, model, layout, target_q / run.header.q)
@@ -155,6 +158,7 @@ pub fn reduce(
   layout: Layout,
   take run: Run,
   limits: Limits,
+  reach: Reach?,
   target_q: F64,
 ) -> Reduced {
   proved require taps.never_clash(model)
@@ -168,7 +172,7 @@ pub fn reduce(
   }
 
   claim if succeeds and scans.are_in_order((old run).zeros) {
-    result.comes_from(model, layout, old run, limits, target_q)
+    result.comes_from(model, layout, old run, limits, reach, target_q)
   }
 
   // A run is only left out for one of these reasons.
@@ -194,8 +198,14 @@ pub fn reduce(
     if piped is some(sensor) { health.fault_of(run, sensor, limits) } else { Fault.off }
   })
 
-  shares = cover.share_areas(model, faults.map(fault => fault is none)) catch dead {
-    fail LeftOut { reason: "every tap on face {model[dead.tap].face} is dead" }
+  shares = cover.share_areas(model, faults.map(fault => fault is none), reach) catch e {
+    reason = match e {
+      DeadFace(dead) => "every tap on face {model[dead.tap].face} is dead"
+      OutOfReach(dead) =>
+        "tap {model[dead.tap].name} is dead, and no working tap on its face is within reach"
+    }
+
+    fail LeftOut { reason }
   }
 
   var saturated_taps = List<Text>()
@@ -238,7 +248,7 @@ pub fn reduce(
   }
 
   spec workings = Workings { sensors, faults, shares, corrected: run.samples, floors }
-  prove workings.covers_for_faults(model)
+  prove workings.covers_for_faults(model, reach)
   prove workings.gives(records, model, layout.plans, scale)
   prove workings.gives_totals(added, model, layout, scale)
   prove workings.is_told_by(dead_taps)

@@ -19,9 +19,9 @@ fn run_of(number: Int, first: [F64], second: [F64], q: F64 = 100.0) -> Run {
   Run { header: Header { run: number, direction: 0.0, q }, samples, zeros }
 }
 
-fn reduced(run: Run, table: Str = wall) -> Reduced {
+fn reduced(run: Run, table: Str = wall, reach: Reach? = none) -> Reduced {
   model = taps.read_table(table)
-  reduce(model, Layout.of_table(model), run, limits, 100.0)
+  reduce(model, Layout.of_table(model), run, limits, reach, 100.0)
 }
 
 fn forces(run: Run) -> Text {
@@ -45,6 +45,20 @@ test "a tap that's off or blocked is covered for" {
   expect forces(blocked) == "[[10, 40, 10], [100, 400, 100]]"
   expect reduced(blocked).dead_taps
     == [DeadTap { tap: 0, sensor: 2, fault: :flat, shares: [Share { source: 1, area: 1 }] }]
+}
+
+test "a run is left out if a dead tap has no neighbor within reach" {
+  // The taps are 1 m apart, and B is only dead in run 3.
+  expect reduced(run_of(1, gusts, lulls), reach: 0.99999).dead_taps == []
+  expect reduced(run_of(3, gusts, lulls), reach: 1).dead_taps[0].shares
+    == [Share { source: 0, area: 10 }]
+  expect reduced(run_of(3, gusts, lulls), reach: 0.99999) fails LeftOut {
+    reason: "tap B is dead, and no working tap on its face is within reach",
+  }
+
+  expect reduced(run_of(3, gusts, [1.0, 1.0, 1.0]), reach: 0.99999) fails LeftOut {
+    reason: "every tap on face west is dead",
+  }
 }
 
 test "a run in a faster wind is scaled down" {

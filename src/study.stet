@@ -272,7 +272,7 @@ pub fn Study.reduce_next(edit self, log_has_ended: Bool) -> Reduced? {
         identical(run.header, held.header) and identical(run.samples, held.samples)
       }
       and @target_q is some(q)
-      and reduced.comes_from(@model, @layout, run, @limits, q)
+      and reduced.comes_from(@model, @layout, run, @limits, none, q)
       and (run.is_between_zeros()
         or identical(@notices.last(), some(:not_between_zeros(run.header))))
   }
@@ -282,7 +282,7 @@ pub fn Study.reduce_next(edit self, log_has_ended: Bool) -> Reduced? {
     header = run.header
     is_between_zeros = run.is_between_zeros()
     target_q = @target_q else header.q
-    reduced = reduce.reduce(@model, @layout, run, @limits, target_q) catch left_out {
+    reduced = reduce.reduce(@model, @layout, run, @limits, none, target_q) catch left_out {
       @notices.push(:left_out(header, left_out.reason))
       continue
     }

@@ -7,7 +7,7 @@ import ./taps { Tap }
 const columns = "tap,face,floor,x,y,z,facing,area,sensor,changes,bottom,top\n"
 
 fn floors_of(model: [Tap], planned: Layout) -> List<Floor> {
-  shares = cover.share_areas(model, List.filled(model.size, true))
+  shares = cover.share_areas(model, List.filled(model.size, true), none)
   sensors = model.map(tap => tap.tube.first_sensor)
   planned.plans.map(plan => Floor.new(plan, model, shares, sensors, 1.0))
 }
