@@ -5,6 +5,7 @@ import file_trees { TreeWriter }
 import io
 import system
 import ./building { Building }
+import ./cover { Reach }
 import ./health { Limits, Stretch }
 import ./layout { Layout }
 import ./log { LogError, Parser }
@@ -14,6 +15,9 @@ import ./study { NoSuchSensor, Study }
 import ./taps { TableError }
 
 type Positive = F64 where it > 0.0 and it.is_finite(), "must be a number above 0"
+
+type Distance = F64
+  where it > 0.0 and taps.rounded(it) != 0, "must be above 0, to the nearest 0.01 mm"
 
 // Turns a wind tunnel's pressure log into floor-by-floor loads.
 data Options {
@@ -25,6 +29,7 @@ data Options {
   flat_below: Positive = 0.01,  // a tap is dead if it fluctuates by less than this part of Q
   stretch: Stretch = 500,       // look for flat taps in stretches of this many samples
   max_drift: Positive = 0.2,    // a tap is dead if its zero moves by more than this part of Q
+  reach: Distance?,             // a dead tap's neighbors can't be farther from it than this
 }
 
 Options is cli.Cli {
@@ -35,8 +40,12 @@ Options is cli.Cli {
   q as "--q PASCALS",
   flat_below as "--flat-below PART",
   stretch as "--stretch SAMPLES",
-  max_drift as "--max-drift PART"
+  max_drift as "--max-drift PART",
+  reach as "--reach METERS"
 }
+
+// A distance that's too long for Meters is far beyond any two taps, so it's the same as no reach.
+fn Options.rounded_reach(self) -> Reach? { Reach(try taps.rounded(try @reach)) }
 
 type NothingToReport {}
 
@@ -205,7 +214,7 @@ fn main() -> u8 {
     stretch: options.stretch,
   }
 
-  var study = Study.new(model, layout, limits, options.q)
+  var study = Study.new(model, layout, limits, options.rounded_reach(), options.q)
   save_results(edit study, options) catch failure {
     _ = print_notices(study)
     return match failure {

@@ -1,4 +1,5 @@
 // Follows a whole log: reduces each run as it finishes, and keeps what the summaries need.
+import ./cover { Reach }
 import ./health { Limits }
 import ./layout { Layout }
 import ./log { Entry, Header, Progress }
@@ -53,6 +54,7 @@ pub type Study {
   pub readonly model: List<Tap>,
   pub readonly layout: Layout,
   limits: Limits,
+  pub readonly reach: Reach?,
 
   // The dynamic pressure that all loads are scaled to. If none was chosen, it's that of the first
   // run that's reduced.
@@ -177,12 +179,13 @@ pub fn Study.new(
   take model: List<Tap>,
   take layout: Layout,
   limits: Limits,
+  reach: Reach?,
   target_q: F64?,
 ) -> Study {
   proved require taps.never_clash(model) and layout.is_for(model)
   claim result.is_new() and identical(result.target_q, target_q)
 
-  Study { model, layout, limits, target_q, collector: Collector.new() }
+  Study { model, layout, limits, reach, target_q, collector: Collector.new() }
 }
 
 spec fn has_sensors_for(model: [Tap], scanner: Scanner) -> Bool {
@@ -272,7 +275,7 @@ pub fn Study.reduce_next(edit self, log_has_ended: Bool) -> Reduced? {
         identical(run.header, held.header) and identical(run.samples, held.samples)
       }
       and @target_q is some(q)
-      and reduced.comes_from(@model, @layout, run, @limits, none, q)
+      and reduced.comes_from(@model, @layout, run, @limits, @reach, q)
       and (run.is_between_zeros()
         or identical(@notices.last(), some(:not_between_zeros(run.header))))
   }
@@ -282,7 +285,7 @@ pub fn Study.reduce_next(edit self, log_has_ended: Bool) -> Reduced? {
     header = run.header
     is_between_zeros = run.is_between_zeros()
     target_q = @target_q else header.q
-    reduced = reduce.reduce(@model, @layout, run, @limits, none, target_q) catch left_out {
+    reduced = reduce.reduce(@model, @layout, run, @limits, @reach, target_q) catch left_out {
       @notices.push(:left_out(header, left_out.reason))
       continue
     }

@@ -41,9 +41,10 @@ data Row {
 
 Row is csv.Csv
 
-pub fn coordinate(meters: F64) -> Coordinate? {
-  Coordinate.of(try Meters.from_float(meters, :half_even))
-}
+// Rounds to 0.01 mm. Returns none for what Meters can't hold.
+pub fn rounded(meters: F64) -> Meters? { Meters.from_float(meters, :half_even) }
+
+pub fn coordinate(meters: F64) -> Coordinate? { Coordinate.of(try rounded(meters)) }
 
 fn Row.position(self) -> Position? {
   Position { x: try coordinate(@x), y: try coordinate(@y), z: try coordinate(@z) }
