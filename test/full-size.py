@@ -1,6 +1,6 @@
 #!/usr/bin/env python3
 """Pipes a large test through the built program: 480 taps, 30 floors and 36 directions.
-Then does so again, onto 60 real floors.
+Then does so again, onto 60 real floors, and once more with a reach.
 
 The argument, if there is one, is the number of samples for each direction.
 """
@@ -80,3 +80,11 @@ assert (at_peak("real/total-worst.csv", "moment", "my")
         == [("230", f"{-0.96 * n * n * 0.0075:.6f}") for n in range(60, 0, -1)])
 for folder in ["base"] + [f"floor-{floor}" for floor in range(1, 61)]:
     check_records_are_whole(f"real/{folder}")
+
+# Rings are 0.03 m apart, so each dead tap keeps just the taps above and below it, and t0 is lowest.
+reduce_to("near", "--reach", "0.03")
+assert at_peak("near/worst.csv", "force", "fx") == [("230", "-1.920000")] * 30
+with open("near/dead-taps.csv") as file:
+    covers = [(row["tap"], row["covered_by"]) for row in csv.DictReader(file)]
+assert covers == [(f"t{at}", f"t{other}") for at in range(0, 480, 50)
+                  for other in (at - 16, at + 16) if other >= 0] * 36, covers

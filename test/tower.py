@@ -3,7 +3,7 @@
 
 The log is the truth with drift, tubing changes, dead taps and damaged samples added. The expected
 loads come straight from the truth, so nothing here reads a log or corrects drift. The log is
-reduced twice: onto the tap table's floors, and onto real ones that cut across the taps' walls.
+reduced onto the tap table's floors, onto real ones that cut across the taps' walls, and with a reach.
 """
 import csv
 import math
@@ -50,13 +50,14 @@ def position(tap):
     return tap["x"], tap["y"], tap["z"]
 
 
-def cover(tap, taps, dead):
+def cover(tap, taps, dead, reach=math.inf):
     """Returns the fraction of this tap's area that each working tap stands for."""
     if tap["tap"] not in dead:
         return {tap["tap"]: 1}
     gaps = {other["tap"]: math.dist(position(tap), position(other)) for other in taps
             if other["face"] == tap["face"] and other["tap"] not in dead}
-    weights = {name: 1 / gap for name, gap in gaps.items() if gap <= 1.5 * min(gaps.values())}
+    weights = {name: 1 / gap for name, gap in gaps.items()
+               if gap <= 1.5 * min(gaps.values()) and gap <= reach}
     return {name: weight / sum(weights.values()) for name, weight in weights.items()}
 
 
@@ -119,9 +120,9 @@ def check_peaks(rows, records, peaks=PEAKS):
 
 
 def run_tunnel(taps):
-    """Returns the log, each instant's true forces, each run's dead taps and the damaged samples' count."""
+    """Returns the log, each instant's true pressures, each run's dead taps and the damaged samples' count."""
     piped = {tap["tap"]: tap["sensor"] for tap in taps}
-    log, instants, faults, damaged = [f"SENSORS {SENSORS} RANGE 1000\n"], [], {}, 0
+    log, truths, faults, damaged = [f"SENSORS {SENSORS} RANGE 1000\n"], [], {}, 0
     time, offsets = 0, [rng.uniform(-30, 30) for _ in range(SENSORS)]
     log.append(wrapped("ZERO", time, offsets))
     for run in RUNS:
@@ -137,8 +138,6 @@ def run_tunnel(taps):
         for name in rng.sample([name for name in piped if name not in dead], 3 * run):
             dead[name] = rng.choice(["flat", "out_of_range"])
         faults[run] = dead
-        areas = {tap["tap"]: {name: part * float(tap["area"])
-                              for name, part in cover(tap, taps, dead).items()} for tap in taps}
 
         q = rng.randrange(60, 100)
         log.append(f"RUN {run} DIRECTION {22.5 * run} Q {q}\n")
@@ -155,7 +154,7 @@ def run_tunnel(taps):
                 elif sensor != "off":
                     values[sensor - 1] += truth[name]
             log.append(wrapped("SAMPLE", time, values))
-            instants.append((run, time, [(tap, wall_force(tap, areas, truth, q)) for tap in taps]))
+            truths.append((run, time, truth, q))
             if rng.random() < 0.03:
                 damaged += 1
                 log.append(wrapped("SAMPLE", time + 0.5, [900] * (SENSORS + rng.choice([-8, -1, 1]))))
@@ -164,7 +163,16 @@ def run_tunnel(taps):
             time += 1
             offsets = [offset + rate * (time - zero_time) for offset, rate in zip(offsets, rates)]
             log.append(wrapped("ZERO", time, offsets))
-    return "".join(log), instants, faults, damaged
+    return "".join(log), truths, faults, damaged
+
+
+def true_forces(taps, truths, faults, reach=math.inf):
+    """Returns each wall's force at each instant of the runs in `faults`."""
+    areas = {run: {tap["tap"]: {name: part * float(tap["area"])
+                                for name, part in cover(tap, taps, dead, reach).items()}
+                   for tap in taps} for run, dead in faults.items()}
+    return [(run, time, [(tap, wall_force(tap, areas[run], truth, q)) for tap in taps])
+            for run, time, truth, q in truths if run in faults]
 
 
 def true_records(floors, instants, load_on):
@@ -231,9 +239,49 @@ def check_real_floors(instants):
         check_load(row, next(load for load in record if load["time"] == peak["time"]))
 
 
+def check_covers(covers, taps, faults, reach=math.inf):
+    for run, dead in faults.items():
+        rows = [row for row in covers if row["run"] == str(run)]
+        assert {row["tap"]: row["fault"] for row in rows} == dead
+        for tap in taps:
+            if tap["tap"] in dead:
+                shares = {row["covered_by"]: Decimal(row["area"]) for row in rows
+                          if row["tap"] == tap["tap"]}
+                assert shares.keys() == cover(tap, taps, dead, reach).keys(), tap
+                assert sum(shares.values()) == tap["area"], tap
+
+
+def check_reach(command, log, taps, truths, faults, reach):
+    """Returns how many runs were left out."""
+    folder = f"reach-{reach}"
+    result = subprocess.run(command + [folder, "--reach", str(reach)], input=log, text=True,
+                            capture_output=True)
+    kept, left_out = {}, []
+    for run, dead in faults.items():
+        stranded = [tap["tap"] for tap in taps if not cover(tap, taps, dead, reach)]
+        if stranded:
+            left_out.append(f"tap-reducer: run {run} (direction {22.5 * run:g}) left out: tap {stranded[0]} "
+                            "is dead, and no working tap on its face is within reach")
+        else:
+            kept[run] = dead
+    assert [notice for notice in result.stderr.splitlines() if "left out" in notice] == left_out
+    assert (result.returncode, os.path.exists(folder)) == ((1, True) if kept else (2, False))
+    if not kept:
+        return len(left_out)
+
+    assert [int(row["run"]) for row in read_rows("runs.csv", folder)] == list(kept)
+
+    check_covers(read_rows("dead-taps.csv", folder), taps, kept, reach)
+    records = true_records(FLOORS, true_forces(taps, truths, kept, reach), floor_load)
+    for (floor, run), record in records.items():
+        check_record(read_rows(f"floor-{floor}/run-{run}.csv", folder), record)
+    return len(left_out)
+
+
 def main():
     taps = make_taps()
-    log, instants, faults, damaged = run_tunnel(taps)
+    log, truths, faults, damaged = run_tunnel(taps)
+    instants = true_forces(taps, truths, faults)
     with open("taps.csv", "w") as file:
         writer = csv.DictWriter(file, taps[0].keys())
         writer.writeheader()
@@ -252,15 +300,7 @@ def main():
     check_own_loads("out", FLOORS, true_records(FLOORS, instants, floor_load))
 
     covers = read_rows("dead-taps.csv")
-    for run, dead in faults.items():
-        rows = [row for row in covers if row["run"] == str(run)]
-        assert {row["tap"]: row["fault"] for row in rows} == dead
-        for tap in taps:
-            if tap["tap"] in dead:
-                shares = {row["covered_by"]: Decimal(row["area"]) for row in rows
-                          if row["tap"] == tap["tap"]}
-                assert shares.keys() == cover(tap, taps, dead).keys(), tap
-                assert sum(shares.values()) == tap["area"], tap
+    check_covers(covers, taps, faults)
 
     with open("floors.csv", "w") as file:
         rows = [(floor, *span) for floor, span in REAL_FLOORS.items()]
@@ -271,6 +311,11 @@ def main():
     assert (real.returncode, real.stderr) == (1, result.stderr), real.stderr
     assert read_rows("dead-taps.csv", "real") == covers
     check_real_floors(instants)
+
+    # The first reach takes away the diagonal neighbors. The second strands a dead tap in every run.
+    assert check_reach(command, log, taps, truths, faults, 0.06) == 0
+    assert len(read_rows("dead-taps.csv", "reach-0.06")) < len(covers)
+    assert check_reach(command, log, taps, truths, faults, 0.052) == len(RUNS)
 
 
 main()
