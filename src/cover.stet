@@ -46,7 +46,7 @@ spec fn is_near(taps: [Tap], working: [Bool], dead: Int, source: Int) -> Bool {
   }
 }
 
-spec fn is_within(reach: Reach?, a: Position, b: Position) -> Bool {
+pub spec fn is_within(reach: Reach?, a: Position, b: Position) -> Bool {
   reach is not some(limit) or distance_squared(a, b) <= square(limit.units)
 }
 
@@ -72,6 +72,10 @@ fn reaches(reach: Reach?, squared: Int) -> Bool {
 fn near_taps(taps: [Tap], working: [Bool], dead: Size) -> List<Size> {
   require working.size == taps.size, dead < taps.size
   claim every source in result { is_near(taps, working, dead, source) }
+  claim every other in 0..taps.size {
+    if is_near(taps, working, dead, other) { result.has(other) }
+  }
+
   claim result.is_empty()
     == every other in 0..taps.size { not can_cover(taps, working, dead, other) }
 
@@ -103,6 +107,7 @@ fn weight_at(squared: Int) -> Int {
 fn shares_of(taps: [Tap], working: [Bool], reach: Reach?, tap: Size) -> List<Share> {
   require working.size == taps.size, tap < taps.size
   claim succeeds == has_cover(taps, working, reach, tap)
+  claim (fails DeadFace) == every other in 0..taps.size { not can_cover(taps, working, tap, other) }
   claim if succeeds { is_shared_out(taps, working, reach, tap, result) }
   claim every face: Text {
     if succeeds {
@@ -125,7 +130,8 @@ fn shares_of(taps: [Tap], working: [Bool], reach: Reach?, tap: Size) -> List<Sha
 
 spec fn units_in(shares: [Share]) -> Int { shares.sum(share => share.area.units) }
 
-// A working tap keeps its area. A dead one's goes, all of it, to its neighbors and nowhere else.
+// A working tap keeps its area. A dead one's goes, all of it, to its neighbors and nowhere else,
+// and none of them is passed over.
 pub spec fn is_shared_out(
   taps: [Tap],
   working: [Bool],
@@ -133,14 +139,20 @@ pub spec fn is_shared_out(
   tap: Int,
   shares: [Share],
 ) -> Bool {
-  units_in(shares) == taps[tap].area.units and every share in shares {
-    share.area >= 0
-      and if working[tap] {
-        share.source == tap
-      } else {
-        is_neighbor(taps, working, reach, tap, share.source)
+  units_in(shares) == taps[tap].area.units
+    and every share in shares {
+      share.area >= 0
+        and if working[tap] {
+          share.source == tap
+        } else {
+          is_neighbor(taps, working, reach, tap, share.source)
+        }
+    }
+    and every other in 0..taps.size {
+      if not working[tap] and is_neighbor(taps, working, reach, tap, other) {
+        any share in shares { share.source == other }
       }
-  }
+    }
 }
 
 // The part of these shares that's held by the working taps of one face.

@@ -142,6 +142,17 @@ pub spec fn Reduced.comes_from(
     and @saturated_taps == model.filter(tap => saturates_in(run, tap)).map(tap => tap.name)
 }
 
+// No wall's load takes pressure from a tap that's beyond the reach of its own.
+pub spec fn Reduced.stays_within(self, model: [Tap], reach: Reach?) -> Bool {
+  opaque
+  @workings.shares.size == model.size and every at, tap in model {
+    every share in @workings.shares[at] {
+      share.source < model.size
+        and cover.is_within(reach, tap.position, model[share.source].position)
+    }
+  }
+}
+
 // The totals are of this run and these floors, and each record keeps time with the base's.
 pub spec fn Reduced.is_in_step(self) -> Bool {
   added = @totals else return true
@@ -174,6 +185,8 @@ pub fn reduce(
   claim if succeeds and scans.are_in_order((old run).zeros) {
     result.comes_from(model, layout, old run, limits, reach, target_q)
   }
+
+  claim if succeeds { result.stays_within(model, reach) }
 
   // A run is only left out for one of these reasons.
   claim if fails {

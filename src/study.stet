@@ -159,6 +159,10 @@ pub type Study {
     reduced.records.map(record => record.floor) == @layout.floors() and reduced.is_in_step()
   }
 
+  // The reach holds in every run.
+  claim every method { @reach == old @reach }
+  claim every reduced in @reductions { reduced.stays_within(@model, @reach) }
+
   claim taps.never_clash(@model)
   claim @layout.is_for(@model)
 
@@ -183,7 +187,7 @@ pub fn Study.new(
   target_q: F64?,
 ) -> Study {
   proved require taps.never_clash(model) and layout.is_for(model)
-  claim result.is_new() and identical(result.target_q, target_q)
+  claim result.is_new() and identical(result.target_q, target_q) and result.reach == reach
 
   Study { model, layout, limits, reach, target_q, collector: Collector.new() }
 }
