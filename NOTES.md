@@ -24,7 +24,6 @@
 12. Each peak of a total comes from one instant, and no instant had a worse one. A load case is that
     same instant on every floor.
 13. With `--reach`, no dead tap ever takes pressure from a tap that's beyond it.
-14. Without `--reach`, distance alone never keeps a dead tap from being covered for.
 
 ## Other rules
 - Run numbers start from 1 or more, and have to rise. Two runs may have the same direction, and both
