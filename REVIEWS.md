@@ -53,6 +53,10 @@ This one is the open question in NOTES.md.
 - **No neighbor within reach.** With `--reach 0.1`, run 2 is left out, with a notice and exit code 1,
   and floor 1 gets 3.104835 N at 0 degrees. If S2 is always `off`, nothing is saved.
 
+In this one, the two documents disagree.
+- **A blank scan before the SENSORS row** has the log refused, with exit code 2. README.md says that
+  SENSORS comes first, but NOTES.md says that a misplaced blank scan is only rejected.
+
 README.md does list these, and each gave a wrong answer with exit code 0.
 - **A fan-off run.** An added run with Q 0.1 and 0.2 Pa of noise is scaled up 1,000 times. It becomes
   both floors' worst direction, with 8.944272 N on floor 1.
