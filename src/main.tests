@@ -1212,3 +1212,80 @@ test "the help describes --reach" with scenarios {
     expect run_command("--help").stdout.contains("--reach METERS     a dead tap's neighbors")
   })
 }
+
+test "a table that has lost a row gets a notice, and the same loads" with scenarios {
+  table = example_taps.lines().filter(row => not row.starts_with("S2,")).join("\n")
+  with_model(table, example_log, () => {
+    result = run_command("taps log out")
+    expect_notices(result, ["no tap is ever on sensor 4, which worked: the table may lack a row"])
+    expect result.stdout == """
+      Worst direction for each floor, in N and N m, at a dynamic pressure of 100 Pa
+      floor  direction  run     force         fx        fy        mz
+          1         90    2  3.577709  -3.200000  1.600000  0.080000
+          2          0    1  3.600000   3.600000  0.000000  0.000000
+      {see_notices}
+      """
+  })
+}
+
+const side_by_side = """
+  tap,face,floor,x,y,z,facing,area,sensor,changes
+  A,west,1,-1,0,1,180,1,1,
+  B,west,1,-1,1,1,180,1,2,
+
+  """
+
+test "sensors with no tap share one notice, though they only work in a later run" with scenarios {
+  text = """
+    SENSORS 4 RANGE 500
+    ZERO 0 0 0 0 0
+    RUN 1 DIRECTION 0 Q 100
+    SAMPLE 1 10 20 0 0
+    SAMPLE 2 40 50 0 0
+    SAMPLE 3 10 20 0 0
+    ZERO 4 0 0 0 0
+    RUN 2 DIRECTION 10 Q 100
+    SAMPLE 5 10 20 30 -10
+    SAMPLE 6 50 60 70 -80
+    SAMPLE 7 10 20 30 -20
+    ZERO 8 0 0 0 0
+
+    """
+  with_model(side_by_side, text, () => {
+    result = run_command("taps log out")
+    expect_notices(result, [
+      "no tap is ever on sensors 3, 4, which worked: the table may lack a row",
+    ])
+    expect result.stdout == """
+      Worst direction for each floor, in N and N m, at a dynamic pressure of 100 Pa
+      floor  direction  run       force          fx        fy          mz
+          1         10    2  110.000000  110.000000  0.000000  -60.000000
+      {see_notices}
+      """
+  })
+}
+
+test "a sensor that's dead, or that the table names for another run, needs no tap" with scenarios {
+  table = side_by_side.replace("1,1,\n", "1,1,9:3\n").replace("1,2,\n", "1,2,1:off\n")
+  text = """
+    SENSORS 6 RANGE 500
+    ZERO 0 0 0 0 0 0 0
+    RUN 1 DIRECTION 0 Q 100
+    SAMPLE 1 10 20 30 0.2 NaN 20
+    SAMPLE 2 40 50 60 -0.3 NaN 90
+    SAMPLE 3 10 20 30 0.1 NaN 50
+    ZERO 4 0 0 0 0 0 40
+
+    """
+  with_model(table, text, () => {
+    result = run_command("taps log out")
+    expect_notices(result, [])
+    expect result.stdout == """
+      Worst direction for each floor, in N and N m, at a dynamic pressure of 100 Pa
+      floor  direction  run      force         fx        fy          mz
+          1          0    1  80.000000  80.000000  0.000000  -40.000000
+      Covered for 1 dead tap: see dead-taps.csv
+
+      """
+  })
+}
