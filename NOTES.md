@@ -24,6 +24,7 @@
 12. Each peak of a total comes from one instant, and no instant had a worse one. A load case is that
     same instant on every floor.
 13. With `--reach`, no dead tap ever takes pressure from a tap that's beyond it.
+14. Exit code 0 means that the table names every sensor that worked in a reduced run.
 
 ## Other rules
 - Run numbers start from 1 or more, and have to rise. Two runs may have the same direction, and both
@@ -50,7 +51,8 @@
   scaled to. Rule 11 compares loads at the same Q.
 - If several of a run's dead taps can't be covered for, its notice is about the first in the table.
 - A table is refused if it ever puts two taps on one sensor, or names a sensor that the log lacks.
-- A sensor that no tap is piped to is ignored, though it still needs a value in every record.
+- A sensor that no tap is piped to adds no load, though it still needs a value in every record.
+- The notice about sensors with no tap comes last, and isn't given if the log is refused.
 - Positions are rounded to 0.01 mm, and must be within 2,000 m of the origin along each axis. Areas
   are never rounded. Every tap is on a vertical wall, so there are no roof loads.
 - The reach is rounded like a position, with a tie going to the even digit, so 0.000005 is refused.

@@ -13,6 +13,7 @@ import ./reduce { Reduced }
 import ./report
 import ./study { NoSuchSensor, Study }
 import ./taps { TableError }
+import ./tubing { Sensor }
 
 type Positive = F64 where it > 0.0 and it.is_finite(), "must be a number above 0"
 
@@ -155,6 +156,7 @@ fn save_results(edit study: Study, options: Options) {
 
   file_trees.save_tree_with(options.out.path(), tree, (edit folder) => {
     reduce_log(edit study, edit input, edit folder)
+    study.note_lost_taps()
     for (name, text) in report.summary_files(study) { folder.add_file(name, add => add(text)) }
   })
 }
@@ -190,6 +192,13 @@ fn main() -> u8 {
     cli.read<Options> failed _
       or (save_results returned _
         and any reduce_log(study, _, _) returned _ { study.notices.is_empty() })
+  }
+
+  // It also means that the table names every sensor that worked in a reduced run.
+  claim if result == 0 {
+    cli.read<Options> failed _ or any save_results(study, _) returned _ {
+      every sensor: Sensor { not study.lacks_tap_for(sensor) }
+    }
   }
 
   options = cli.read<Options>("tap-reducer") catch e { return cli.report(e) }

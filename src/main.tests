@@ -408,7 +408,7 @@ test "when no run is left, each one's reason is still given" with scenarios {
 
 test "a tap that's off in two runs is listed for each, and counted once" with scenarios {
   with_example(() => {
-    write_file("taps", example_taps.replace("0.02,4,", "0.02,off,"))
+    write_file("taps", example_taps.replace("0.02,4,", "0.02,4,1:off"))
     expect run_command("taps log out").stdout
       .ends_with("Covered for 1 dead tap: see dead-taps.csv\n")
     expect read_file("out/dead-taps.csv") == """

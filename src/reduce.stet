@@ -34,6 +34,9 @@ pub data Reduced {
   // The names of the dead taps that may have lost a peak by saturating, in the table's order.
   saturated_taps: List<Text>,
 
+  // The sensors that worked, though no tap was piped to them in this run.
+  untapped_sensors: List<Sensor>,
+
   // From the lowest floor up. Every record has a load for each sample.
   records: List<FloorRecord>,
 
@@ -121,6 +124,31 @@ spec fn saturates_in(run: Run, tap: Tap) -> Bool {
     and health.saturates_at_times(run.samples, sensor)
 }
 
+// The list has just the run's sensors that would count as working, and aren't among `piped`.
+spec fn are_untapped(found: [Sensor], run: Run, piped: [Sensor?], limits: Limits) -> Bool {
+  run.samples.size >= health.fewest_samples and every sensor: Sensor {
+    found.has(sensor)
+      == (sensor <= run.samples[0].pressures.size
+        and not piped.has(sensor)
+        and health.fault_of(run, sensor, limits) is none)
+  }
+}
+
+fn find_untapped(run: Run, piped: [Sensor?], limits: Limits) -> List<Sensor> {
+  require run.samples.size >= health.fewest_samples
+  claim are_untapped(result, run, piped, limits)
+
+  tapped = Set.of(piped)
+  var found = List<Sensor>()
+  for sensor in 1..=run.samples[0].pressures.size {
+    if not tapped.has(sensor) and health.fault_of(run, sensor, limits) is none {
+      found.push(sensor)
+    }
+  }
+
+  found
+}
+
 pub spec fn Reduced.comes_from(
   self,
   model: [Tap],
@@ -140,6 +168,7 @@ pub spec fn Reduced.comes_from(
     and @workings.gives_totals(@totals, model, layout, target_q / run.header.q)
     and @workings.is_told_by(@dead_taps)
     and @saturated_taps == model.filter(tap => saturates_in(run, tap)).map(tap => tap.name)
+    and are_untapped(@untapped_sensors, run, @workings.sensors, limits)
 }
 
 // No wall's load takes pressure from a tap that's beyond the reach of its own.
@@ -233,6 +262,7 @@ pub fn reduce(
     }
   }
 
+  untapped_sensors = find_untapped(run, sensors, limits)
   runs.remove_drift(edit run.samples, run.zeros)
   scale = target_q / run.header.q
   floors = layout.plans.map(plan => Floor.new(plan, model, shares, sensors, scale))
@@ -270,6 +300,7 @@ pub fn reduce(
     sample_count: run.samples.size,
     dead_taps,
     saturated_taps,
+    untapped_sensors,
     records,
     totals: added,
     workings: proof_only(workings),

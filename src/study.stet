@@ -9,7 +9,7 @@ import ./runs { Collector }
 import ./scans { Scanner, Time }
 import ./taps { Tap }
 import ./total_peaks { LoadCase, TotalMeasure, TotalPeak }
-import ./tubing { RunNumber }
+import ./tubing { RunNumber, Sensor }
 
 // The table names a sensor that the log doesn't have.
 pub data NoSuchSensor { tap: Text, sensor: Int, sensor_count: Int }
@@ -23,6 +23,7 @@ pub type Notice =
   | not_between_zeros(Header)
   | skipped_runs(earlier: RunNumber, later: RunNumber)
   | saturated(Header, tap: Text)
+  | no_tap(List<Sensor>)
 
 fn title(header: Header) -> Text { "run {header.run} (direction {header.direction})" }
 
@@ -35,6 +36,11 @@ pub fn Notice.message(self) -> Text {
     :skipped_runs(earlier, later) =>
       "run {later} follows run {earlier}: if a RUN row was lost, its samples count in run {earlier}"
     :saturated(header, tap) => "{title(header)}: tap {tap} saturated, so a peak may be missing"
+    :no_tap(sensors) => {
+      noun = if sensors.size == 1 { "sensor" } else { "sensors" }
+      numbers = sensors.map(sensor => "{sensor}").join(", ")
+      "no tap is ever on {noun} {numbers}, which worked: the table may lack a row"
+    }
   }
 }
 
@@ -65,6 +71,7 @@ pub type Study {
   pub readonly peaks: List<Peak> = [],
   pub readonly total_peaks: List<TotalPeak> = [],
   load_cases: List<LoadCase> = [],
+  untapped_sensors: Set<Sensor> = Set(),
   pub readonly notices: List<Notice> = [],
 
   // How far the entries that were added have got.
@@ -105,6 +112,12 @@ pub type Study {
         notice is :saturated(header, told) and header.run == reduced.header.run and told == tap
       }
     }
+  }
+
+  // Just the sensors that worked without a tap in some reduced run are remembered.
+  claim every sensor: Sensor {
+    @untapped_sensors.has(sensor)
+      == any reduced in @reductions { reduced.untapped_sensors.has(sensor) }
   }
 
   // A notice is never withdrawn.
@@ -203,7 +216,7 @@ fn check_sensors(model: [Tap], scanner: Scanner) {
   claim succeeds == has_sensors_for(model, scanner)
 
   for tap in model {
-    for piped in [tap.tube.first_sensor] + tap.tube.changes.map(change => change.sensor) {
+    for piped in tap.tube.sensors() {
       if piped is some(sensor) and sensor > scanner.sensor_count {
         fail NoSuchSensor { tap: tap.name, sensor, sensor_count: scanner.sensor_count }
       }
@@ -307,9 +320,37 @@ pub fn Study.reduce_next(edit self, log_has_ended: Bool) -> Reduced? {
     @peaks.append(reduced.peaks())
     if reduced.totals is some(totals) { @total_peaks.extend(totals.peaks) }
     @load_cases.append(reduced.load_cases())
+    @untapped_sensors.extend(reduced.untapped_sensors)
     @reductions = proof_only(@reductions + [reduced])
     return reduced
   }
+}
+
+// Whether this sensor worked in a reduced run, though the table never names it.
+pub spec fn Study.lacks_tap_for(self, sensor: Sensor) -> Bool {
+  any reduced in @reductions { reduced.untapped_sensors.has(sensor) } and every tap in @model {
+    tap.tube.first_sensor != sensor and every change in tap.tube.changes { change.sensor != sensor }
+  }
+}
+
+// Gives the one notice about rows that the table may have lost. It's for when the log has ended.
+pub fn Study.note_lost_taps(edit self) {
+  claim identical(self, Study { ..old self, notices: @notices })
+  claim if @notices.size > old @notices.size and @notices.last() is some(:no_tap(told)) {
+    not told.is_empty() and every sensor: Sensor { told.has(sensor) == @lacks_tap_for(sensor) }
+  } else {
+    identical(@notices, old @notices) and every sensor: Sensor { not @lacks_tap_for(sensor) }
+  }
+
+  named = Set.of(@model.flat_map(tap => tap.tube.sensors()))
+  prove every piped in named {
+    any tap in @model {
+      tap.tube.first_sensor == piped or any change in tap.tube.changes { change.sensor == piped }
+    }
+  }
+
+  unnamed = @untapped_sensors.keys().filter(sensor => not named.has(sensor))
+  if not unnamed.is_empty() { @notices.push(:no_tap(unnamed.sorted())) }
 }
 
 // Returns each floor's worst peak by this measure, from the lowest floor up.
@@ -412,6 +453,12 @@ pub fn Study.worst_cases(self) -> List<LoadCase> {
   prove every case in @load_cases {
     total_peaks.worst_case(@load_cases, case.measure) is some(found)
       and any kept in worst { identical(kept, found) }
+  }
+
+  prove every case in @load_cases {
+    any kept in worst {
+      kept.measure == case.measure and not total_peaks.is_worse(case.measure, case.base, kept.base)
+    }
   }
 
   worst

@@ -58,6 +58,11 @@ pub fn Tube.sensor_in(self, run: Int) -> Sensor? {
   latest.sensor
 }
 
+// Everything that the table says this tube leads to, even in a run that never comes.
+pub fn Tube.sensors(self) -> List<Sensor?> {
+  [@first_sensor] + @changes.map(change => change.sensor)
+}
+
 spec fn are_apart_in(tubes: [Tube], run: RunNumber) -> Bool {
   every i in 0..tubes.size {
     every j in 0..i {

@@ -35,6 +35,9 @@ noise = [rows([0 if at % 50 == 0 else rng.gauss(0, 20) for at in range(512)]) fo
 gust = rows([400 if at // 4 % 4 == 0 and at % 50 != 0 else 0 for at in range(512)])
 zero = rows([0] * 512)
 
+# The sensors that have no tap feel the wind too, unless they're stuck.
+spares = ", ".join(str(at + 1) for at in range(480, 512) if at % 50 != 0)
+
 
 def reduce_to(out, *options):
     command = [os.environ["PROGRAM"], "taps.csv", "-", out, *options]
@@ -48,7 +51,9 @@ def reduce_to(out, *options):
                 values = gust if (run, at) == (23, SAMPLES // 2) else noise[at % len(noise)]
                 log.write(b"SAMPLE %.3f %s\n" % ((start + at) / 500, values))
             log.write(b"ZERO %.3f %s\n" % ((start + SAMPLES) / 500, zero))
-    assert program.wait() == 0
+    assert program.wait() == 1
+    with open(f"{out}/notices.txt") as file:
+        assert file.read() == f"no tap is ever on sensors {spares}, which worked: the table may lack a row\n"
     with open(f"{out}/runs.csv") as file:
         runs = [(row["samples"], row["dead_taps"]) for row in csv.DictReader(file)]
     assert runs == [(str(SAMPLES), "10")] * 36, runs
