@@ -1384,3 +1384,33 @@ test "just the unnamed sensors that work in a reduced run get the notice, and no
     }
   })
 }
+
+// A is 1 m from B, which is off, and C is 8 m from it.
+const near_and_far = """
+  tap,face,floor,x,y,z,facing,area,sensor,changes
+  A,west,1,-1,0,1,180,1,1,
+  B,west,1,-1,1,1,180,1,off,
+  C,west,1,-1,9,1,180,1,2,
+
+  """
+
+test "a face that's spelled in two cases is refused, and nothing is saved" with scenarios {
+  text = """
+    SENSORS 2 RANGE 500
+    ZERO 0 0 0
+    RUN 1 DIRECTION 0 Q 100
+    SAMPLE 1 40 10
+    SAMPLE 2 80 20
+    SAMPLE 3 20 5
+    ZERO 4 0 0
+
+    """
+  with_model(near_and_far.replace("A,west", "A,West"), text, () => {
+    expect run_command("taps log out")
+      == refused("tap table: tap B: faces West and west differ only in case")
+    expect read_file("out/worst.csv") is none
+
+    write_file("taps", near_and_far)
+    expect run_command("taps log out").stdout.contains(" 180.000000 ")
+  })
+}
