@@ -61,9 +61,19 @@ fn Row.to_tap(self) -> Tap {
 
 pub spec fn never_clash(taps: [Tap]) -> Bool { tubing.never_clash(taps.map(tap => tap.tube)) }
 
+// No wall is split into two faces just by the case of the letters A to Z.
+spec fn spells_faces_alike(taps: [Tap]) -> Bool {
+  every tap in taps {
+    every other in taps {
+      if tap.face.lower_ascii() == other.face.lower_ascii() { tap.face == other.face }
+    }
+  }
+}
+
 // Reads the tap table, which is CSV with a header row.
 pub fn read_table(text: Str) -> List<Tap> {
   claim if succeeds { not result.is_empty() and never_clash(result) }
+  claim if succeeds { spells_faces_alike(result) }
 
   rows = csv.decode<Row>(text, ',', csv.RecordOptions { trim_cells: true }) catch e {
     fail TableError { message: "{e}" }

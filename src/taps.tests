@@ -43,3 +43,36 @@ test refusal {
   "a,n,1,0,0,0,0,1,1,4"                    => "tap a: a change must look like 4:17 or 4:off"
   "a,n,1,0,0,0,0,1,1,4:2\nb,n,1,0,0,0,0,1,2," => "taps a and b are both on sensor 2 in run 4"
 }
+
+// Spellings that have the same `wall` differ only in the case of the letters A to Z.
+table Spelling | text: Str | wall: Int {
+  lower        | "west"    | 1
+  capital      | "West"    | 1
+  mixed        | "wESt"    | 1
+  numbered     | "west 2"  | 2
+  shouted      | "WEST 2"  | 2
+  joined       | "west2"   | 3
+  accent       | "façade"  | 4
+  big_letters  | "FAçADE"  | 4
+  big_accent   | "faÇade"  | 5
+}
+
+test "a table is refused just if it spells a face in two cases, and both are named" (
+  faces: [Spelling; 4],
+) {
+  // The taps' own names differ only in case, which is allowed.
+  var rows = ""
+  for at, name in ["ab", "aB", "Ab", "AB"] { rows += "{name},{faces[at].text},1,0,0,0,0,1,off,\n" }
+
+  clashes = faces[..].flat_map(one => {
+    faces
+      .filter(other => other.wall == one.wall and other != one)
+      .map(other => "faces {one.text} and {other.text} differ only in case")
+  })
+
+  if clashes.is_empty() {
+    expect read_table("{header}{rows}").map(tap => tap.face) == faces[..].map(face => "{face.text}")
+  } else {
+    expect clashes.any(clash => refusal(rows).ends_with(clash))
+  }
+}
