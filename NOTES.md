@@ -57,7 +57,8 @@
   are never rounded. Every tap is on a vertical wall, so there are no roof loads.
 - The reach is rounded like a position, with a tie going to the even digit, so 0.000005 is refused.
   As for every option, `inf` and anything beyond a float's range (about 10^308) aren't numbers.
-- Face names have to match exactly, so `North` and `north` are two faces.
+- Tap names have to match exactly, so `W1` and `w1` are two taps.
+- If a table spells several faces in two cases, its refusal names the first such pair.
 - A floor's worst direction is the one with the largest horizontal force at any one instant. Peaks
   are those that were seen, with no statistical fit.
 - Loads and totals are rounded to six places, and a tie for a peak or the worst direction goes to the

@@ -70,6 +70,28 @@ spec fn spells_faces_alike(taps: [Tap]) -> Bool {
   }
 }
 
+fn check_faces(taps: [Tap]) {
+  claim succeeds == spells_faces_alike(taps)
+
+  var spellings = Map<Text, Text>()
+  for at, tap in taps {
+    invariant every earlier in taps[..at] {
+      spellings.get(earlier.face.lower_ascii()) == earlier.face
+    }
+
+    invariant every key, face in spellings {
+      any earlier in taps { earlier.face == face and earlier.face.lower_ascii() == key }
+    }
+
+    first = spellings.get_or_insert(tap.face.lower_ascii(), tap.face)
+    if first != tap.face {
+      fail TableError {
+        message: "tap {tap.name}: faces {first} and {tap.face} differ only in case",
+      }
+    }
+  }
+}
+
 // Reads the tap table, which is CSV with a header row.
 pub fn read_table(text: Str) -> List<Tap> {
   claim if succeeds { not result.is_empty() and never_clash(result) }
@@ -93,6 +115,7 @@ pub fn read_table(text: Str) -> List<Tap> {
     fail TableError { message: "{pair} are both on sensor {clash.sensor} in run {clash.run}" }
   }
 
+  check_faces(taps)
   taps
 }
 
