@@ -25,6 +25,7 @@
     same instant on every floor.
 13. With `--reach`, no dead tap ever takes pressure from a tap that's beyond it.
 14. Exit code 0 means that the table names every sensor that worked in a reduced run.
+15. Saving never replaces or alters a folder that was already at OUT.
 
 ## Other rules
 - Run numbers start from 1 or more, and have to rise. Two runs may have the same direction, and both

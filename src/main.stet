@@ -142,7 +142,7 @@ fn reduce_log(edit study: Study, edit input: io.Reader, edit folder: TreeWriter)
   if study.runs.is_empty() { fail NothingToReport {} }
 }
 
-// The folder appears whole or not at all, and never replaces earlier results.
+// The folder appears whole or not at all, and never replaces one that's there, even an empty one.
 fn save_results(edit study: Study, options: Options) {
   proved require study.is_new()
 
@@ -151,7 +151,6 @@ fn save_results(edit study: Study, options: Options) {
     max_total_bytes: Size.largest(),
     max_entries: Size.largest(),
     mode: 0o666,
-    allow_empty_target: true,
   }
 
   file_trees.save_tree_with(options.out.path(), tree, (edit folder) => {
