@@ -1467,3 +1467,50 @@ test "a face that's spelled in two cases is refused, and nothing is saved" with 
     expect run_command("taps log out").stdout.contains(" 180.000000 ")
   })
 }
+
+test "a zero that moves by exactly 20% of Q doesn't kill its tap" with scenarios {
+  text = """
+    SENSORS 2 RANGE 500
+    ZERO 0 0 12.2
+    RUN 1 DIRECTION 0 Q 100
+    SAMPLE 1 10 67.2
+    SAMPLE 2 30 122.2
+    SAMPLE 3 20 87.2
+    ZERO 4 0 32.2
+
+    """
+  stdout = """
+    Worst direction for each floor, in N and N m, at a dynamic pressure of 100 Pa
+    floor  direction  run       force          fx        fy           mz
+        1          0    1  130.000000  130.000000  0.000000  -100.000000
+
+    """
+  with_model(side_by_side, text, () => {
+    expect run_command("taps log out") == CommandResult { stdout }
+  })
+}
+
+test "a zero may move by exactly --max-drift, but not by a little more" with scenarios {
+  text = """
+    SENSORS 3 RANGE 500
+    ZERO 0 0 0 0
+    RUN 1 DIRECTION 0 Q 100
+    SAMPLE 1 10 57.25 20
+    SAMPLE 2 30 114.5 90
+    SAMPLE 3 20 81.75 40
+    ZERO 4 0 29 29.001
+
+    """
+  stdout = """
+    Worst direction for each floor, in N and N m, at a dynamic pressure of 100 Pa
+    floor  direction  run       force          fx        fy          mz
+        1          0    1  160.000000  160.000000  0.000000  -70.000000
+    Covered for 1 dead tap: see dead-taps.csv
+
+    """
+  with_model("{side_by_side}C,west,1,-1,-1,1,180,1,3,\n", text, () => {
+    expect run_command("taps log out --max-drift 0.29") == CommandResult { stdout }
+    expect read_file("out/dead-taps.csv")
+      == "{dead_tap_columns}1,C,west,3,zero_jumped,A,1.000000000\n"
+  })
+}
