@@ -149,3 +149,51 @@ test "a zero that jumps isn't taken for drift" {
   expect judge(gusts, zeros: [100.0, 120.0]) is none
   expect judge(gusts, zeros: [0.0, 0.0, each(20.5, -20.5)]) == :zero_jumped
 }
+
+type Digits = Int where 1 <= it <= 999
+type Exponent = Int where -140 <= it <= 140
+type ExtraPlaces = Int where 0 <= it <= 6
+
+// A limit as it's written, and how many more places than that the readings have. They're made from
+// whole counts of their last place, so the right answer needs no floats.
+data WrittenLimit {
+  part: Digits,
+  part_exponent: Exponent,
+  q: Digits,
+  q_exponent: Exponent,
+  extra_places: ExtraPlaces,
+}
+
+// With a limit's count added, this still has at most 15 digits.
+type Offset = Int where -400_000_000_000_000 <= it <= 400_000_000_000_000
+
+fn WrittenLimit.count(self) -> Int { @part * @q * Int(10).pow(@extra_places) }
+
+// The least count that's at least a millionth of the limit.
+fn WrittenLimit.millionth(self) -> Int { @count().ceil_div(1_000_000) }
+
+fn WrittenLimit.fraction(self) -> F64 { F64.from_decimal(@part, @part_exponent) }
+
+fn WrittenLimit.header(self) -> Header {
+  Header { run: 1, direction: 0.0, q: F64.from_decimal(@q, @q_exponent) }
+}
+
+fn WrittenLimit.pascals(self, count: Int) -> F64 {
+  F64.from_decimal(count, @part_exponent + @q_exponent - @extra_places)
+}
+
+test "a zero may move by exactly the limit, but not by a millionth more, whatever its size" (
+  limit: WrittenLimit,
+  start: Offset,
+  falls: Bool,
+) {
+  // The gusts are far above the limit for a flat tap.
+  samples = scans_of([0, 1, 0].map(gust => limit.pascals(gust * limit.count())))
+  chosen = Limits { flat_below: limit.fraction() / 100.0, max_drift: limit.fraction(), stretch: 3 }
+  for beyond in [-1, 0, limit.millionth(), limit.count()] {
+    move = if falls { -limit.count() - beyond } else { limit.count() + beyond }
+    zeros = scans_of([start, start, start + move].map(count => limit.pascals(count)))
+    fault = fault_of(Run { header: limit.header(), samples, zeros }, 2, chosen)
+    expect fault == if beyond > 0 { some(Fault.zero_jumped) } else { none }
+  }
+}
