@@ -1,4 +1,5 @@
 // Decides which taps are dead during a run.
+import ./exact { Limit }
 import ./runs { Run }
 import ./scans { Scan }
 import ./tubing { Sensor }
@@ -16,6 +17,17 @@ pub type Fault =
 
 // `flat_below` and `max_drift` are fractions of the run's dynamic pressure.
 pub data Limits { flat_below: F64, max_drift: F64, stretch: Stretch }
+
+// Where a measure of the written numbers has to lie, given what floats made of it.
+data Bounds { low: F64, high: F64 }
+
+// Returns none if it's too close to call, or if the floats overflowed.
+fn Bounds.are_above(self, pascals: F64) -> Bool? {
+  if @low > pascals { true } else if @high < pascals { false } else { none }
+}
+
+// More than a dozen roundings can change a number of this size.
+fn rounding(size: F64) -> F64 { 4e-15 * size + 1e-300 }
 
 // What it takes to fit a straight line to some readings.
 data Sums {
@@ -111,10 +123,19 @@ fn has_flat_stretch(run: Run, column: Int, limits: Limits) -> Bool {
   false
 }
 
+fn is_jump(before: F64, after: F64, limit: Limit) -> Bool {
+  move = (after - before).abs()
+  doubt = rounding(before.abs() + after.abs())
+  Bounds { low: move - doubt, high: move + doubt }.are_above(limit.as_ceiling())
+    else exact.is_jump(before, after, limit)
+}
+
 fn has_zero_jump(run: Run, column: Int, limits: Limits) -> Bool {
+  limit = Limit { part: limits.max_drift, q: run.header.q }
   for at in 1..run.zeros.size {
-    jump = run.zeros[at].pressures[column] - run.zeros[at - 1].pressures[column]
-    if jump.abs() > limits.max_drift * run.header.q { return true }
+    if is_jump(run.zeros[at - 1].pressures[column], run.zeros[at].pressures[column], limit) {
+      return true
+    }
   }
 
   false
@@ -132,11 +153,13 @@ pub fn fault_of(run: Run, sensor: Sensor, limits: Limits) -> Fault? {
     not (scan.pressures.get(sensor - 1) else 0.0).is_finite()
   }
 
-  // A working sensor's zero never moves by more than the limit.
+  // A working sensor's zero never moves by more than the limit, but for the leeway and rounding.
   claim if result is none {
     every at in 1..run.zeros.size {
-      jump = run.zeros[at].pressures[sensor - 1] - run.zeros[at - 1].pressures[sensor - 1]
-      not (jump.abs() > limits.max_drift * run.header.q)
+      (before, after) =
+        (run.zeros[at - 1].pressures[sensor - 1], run.zeros[at].pressures[sensor - 1])
+      least_move = (after - before).abs() - (4e-15 * (before.abs() + after.abs()) + 1e-300)
+      not (least_move > limits.max_drift * run.header.q * 1.0000005)
     }
   }
 

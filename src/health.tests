@@ -187,9 +187,9 @@ test "a zero may move by exactly the limit, but not by a millionth more, whateve
   start: Offset,
   falls: Bool,
 ) {
-  // The gusts are far above the limit for a flat tap.
-  samples = scans_of([0, 1, 0].map(gust => limit.pascals(gust * limit.count())))
-  chosen = Limits { flat_below: limit.fraction() / 100.0, max_drift: limit.fraction(), stretch: 3 }
+  // The gusts come after the zeros, and would only be flat below 1 Pa.
+  samples = scans_of(gusts).map(scan => Scan { ..scan, time: scan.time + 3 })
+  chosen = Limits { ..limits, flat_below: 1.0 / limit.header().q, max_drift: limit.fraction() }
   for beyond in [-1, 0, limit.millionth(), limit.count()] {
     move = if falls { -limit.count() - beyond } else { limit.count() + beyond }
     zeros = scans_of([start, start, start + move].map(count => limit.pascals(count)))
