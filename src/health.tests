@@ -197,3 +197,7 @@ test "a zero may move by exactly the limit, but not by a millionth more, whateve
     expect fault == if beyond > 0 { some(Fault.zero_jumped) } else { none }
   }
 }
+
+test "gusts that are too faint to square as floats still aren't flat" {
+  expect judge([0.0, 1e-162, 0.0], q: 1e-162) is none
+}

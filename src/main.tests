@@ -1514,3 +1514,34 @@ test "a zero may move by exactly --max-drift, but not by a little more" with sce
       == "{dead_tap_columns}1,C,west,3,zero_jumped,A,1.000000000\n"
   })
 }
+
+test "a tap that fluctuates by exactly 1% of Q isn't flat, and one just under is" with scenarios {
+  (high, low, summary) = each(
+    ("64.1", "62.1", "    1          0    1  92.100000  92.100000  0.000000  -62.100000\n"),
+    (
+      "64.099",
+      "62.101",
+      "    1          0    1  60.000000  60.000000  0.000000  -30.000000\nCovered for 1 dead tap: see dead-taps.csv\n",
+    ),
+  )
+
+  text = """
+    SENSORS 2 RANGE 500
+    ZERO 0 0 0
+    RUN 1 DIRECTION 0 Q 100
+    SAMPLE 1 10 {high}
+    SAMPLE 2 30 {low}
+    SAMPLE 3 20 {low}
+    SAMPLE 4 15 {high}
+    ZERO 5 0 0
+
+    """
+  stdout = """
+    Worst direction for each floor, in N and N m, at a dynamic pressure of 100 Pa
+    floor  direction  run      force         fx        fy          mz
+    {summary}
+    """
+  with_model(side_by_side, text, () => {
+    expect run_command("taps log out") == CommandResult { stdout }
+  })
+}
