@@ -201,3 +201,44 @@ test "a zero may move by exactly the limit, but not by a millionth more, whateve
 test "gusts that are too faint to square as floats still aren't flat" {
   expect judge([0.0, 1e-162, 0.0], q: 1e-162) is none
 }
+
+// Counts for each second. They're small enough that a reading has at most 15 digits.
+type Slope = Int where -1_000_000_000_000 <= it <= 1_000_000_000_000
+type Repeats = Int where 1 <= it <= 10
+
+// A stretch that wobbles about a straight line, with gusts before and after it. With a `bend`, the
+// sensor also drifts down to a zero in the middle of the stretch, and then back up.
+data Wobble { level: Offset, slope: Slope, repeats: Repeats, starts_at: Repeats, bend: Slope? }
+
+// The wobble has an RMS of exactly `rms` counts, as it has no mean and no slope of its own.
+fn Wobble.run(self, limit: WrittenLimit, rms: Int) -> Run {
+  gusts_before = List.filled_by(@starts_at - 1, at => (at % 2 * 100 + 100) * limit.count())
+  wobble = List.filled(@repeats, [rms, -rms, -rms, rms]).flat_map(part => copy part[..])
+  winds = gusts_before + wobble + [100 * limit.count()]
+
+  (middle, end) = (2 * gusts_before.size + wobble.size, 2 * winds.size)
+  var run = Run { header: limit.header(), samples: [], zeros: [] }
+  for second in 0..=end {
+    time = Time(1_800_000_000 + second)
+    drift = @level + ((@bend else 0) * (second - middle)).abs()
+    if second % 2 == 1 {
+      count = drift + @slope * second + winds[second / 2]
+      run.samples.push(Scan { time, pressures: [limit.pascals(count)] })
+    } else if @bend is not none and [0, middle, end].has(second) {
+      run.zeros.push(Scan { time, pressures: [limit.pascals(drift)] })
+    }
+  }
+
+  run
+}
+
+test "a tap may fluctuate by exactly the limit, but not by a millionth less, whatever it rides on" (
+  limit: WrittenLimit,
+  wobble: Wobble,
+) {
+  chosen = Limits { flat_below: limit.fraction(), max_drift: 1e300, stretch: 4 * wobble.repeats }
+  for short in [-1, 0, limit.millionth(), limit.count()] {
+    fault = fault_of(wobble.run(limit, limit.count() - short), 1, chosen)
+    expect fault == if short > 0 { some(Fault.flat) } else { none }
+  }
+}
