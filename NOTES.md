@@ -5,6 +5,9 @@
   doesn't say. Its area can't be dropped (rule 2) or go to a farther tap (rule 13). So for now that
   run is left out, with a notice that names the tap, as when a whole face is dead. One such tap costs
   the whole direction, which may be the worst one, and a tap that's always `off` can cost every run.
+- **Should a reading of exactly RANGE still kill its tap?** "Being exactly on a limit never kills a tap"
+  is taken to be about `flat` and `zero_jumped` (rule 16). A saturated sensor reads exactly its range,
+  so that's still `out_of_range`. Otherwise a clipped gust would pass for a true peak, against rule 8.
 
 ## Rules that must always hold
 1. A dead tap's area goes only to working neighbors on the same face.
@@ -26,12 +29,15 @@
 13. With `--reach`, no dead tap ever takes pressure from a tap that's beyond it.
 14. Exit code 0 means that the table names every sensor that worked in a reduced run.
 15. Saving never replaces or alters a folder that was already at OUT.
+16. Being exactly on the limit for `flat` or `zero_jumped` never kills a tap.
 
 ## Other rules
 - Run numbers start from 1 or more, and have to rise. Two runs may have the same direction, and both
   count.
 - A run whose number is more than one above that of the run before it gets one notice, even if either
   is left out. The log is reduced as it stands.
+- A tap may be past the limit for `flat` or `zero_jumped` by up to 0.4 millionths of it, and still work.
+  `flat` goes by the rounded times.
 - A direction is only a label. Loads are always along the table's axes.
 - Times are rounded to a microsecond, start from 0 or more, and have to rise. If one doesn't, the
   log is refused, since either of the two could be the wrong one. A rejected scan's time is ignored.

@@ -21,12 +21,16 @@ pub data Limits { flat_below: F64, max_drift: F64, stretch: Stretch }
 // Where a measure of the written numbers has to lie, given what floats made of it.
 data Bounds { low: F64, high: F64 }
 
-// Returns none if it's too close to call, or if the floats overflowed.
+fn Bounds.widened(self, by: F64) -> Bounds { Bounds { low: @low - by, high: @high + by } }
+
+// These two return none if it's too close to call, or if the floats overflowed.
 fn Bounds.are_above(self, pascals: F64) -> Bool? {
   if @low > pascals { true } else if @high < pascals { false } else { none }
 }
 
-// More than a dozen roundings can change a number of this size.
+fn Bounds.are_under(self, pascals: F64) -> Bool? { not (try @are_above(pascals)) }
+
+// A bound on the error that 30 roundings can leave in numbers of this size, even if they underflow.
 fn rounding(size: F64) -> F64 { 4e-15 * size + 1e-300 }
 
 // What it takes to fit a straight line to some readings.
@@ -70,12 +74,12 @@ fn Sums.mean_square(self, count: F64) -> F64 {
   pressure_spread = count * @pressure_squares - @pressure * @pressure
 
   // Rounding can leave a perfect line's remainder just below zero.
-  (pressure_spread - joint_spread * joint_spread / time_spread).abs() / (count * count)
+  (pressure_spread - joint_spread / time_spread * joint_spread).abs() / (count * count)
 }
 
 // The least RMS of any `size` samples in a row. There are so few samples that all such stretches
 // have one in common, so each is put together from its part up to that one and its part after.
-fn least_fluctuation(samples: [Scan], column: Int, size: Stretch) -> F64 {
+fn least_fluctuation(samples: [Scan], column: Int, size: Stretch) -> Bounds {
   require size <= samples.size < 2 * size
 
   common = samples[size - 1]
@@ -90,15 +94,21 @@ fn least_fluctuation(samples: [Scan], column: Int, size: Stretch) -> F64 {
     least = min(least, heads[from].plus(tail).mean_square(F64(size)))
   }
 
-  least.sqrt()
+  // A sum of n terms rounds n times, and taking out the line can leave that error and little else.
+  error = rounding(F64(size) * (heads[0].pressure_squares + tail.pressure_squares))
+  Bounds { low: max(least - error, 0.0).sqrt(), high: (least + error).sqrt() }.widened(
+    rounding(common.pressures[column].abs())
+  )
 }
 
 fn one_sensor(scans: [Scan], column: Int) -> List<Scan> {
   scans.map(scan => Scan { time: scan.time, pressures: [scan.pressures[column]] })
 }
 
-fn goes_flat(samples: [Scan], zeros: [Scan], column: Int, size: Stretch, least_rms: F64) -> Bool {
-  if least_fluctuation(samples, column, size) < least_rms { return true }
+fn goes_flat(samples: [Scan], zeros: [Scan], column: Int, size: Stretch, limit: Limit) -> Bool {
+  is_flat_as_read = least_fluctuation(samples, column, size).are_under(limit.least_rms())
+    else exact.goes_flat(samples, [], column, size, limit)
+  if is_flat_as_read { return true }
 
   // Drift bends at a zero that's among the samples, so no one line takes it out.
   around = runs.zeros_around(samples, zeros)
@@ -108,16 +118,19 @@ fn goes_flat(samples: [Scan], zeros: [Scan], column: Int, size: Stretch, least_r
 
   var corrected = one_sensor(samples, column)
   runs.remove_drift(edit corrected, one_sensor(around, column))
-  least_fluctuation(corrected, 0, size) < least_rms
+  largest_zero = around.map(zero => zero.pressures[column].abs()).max() else panic("one was found")
+  bounds = least_fluctuation(corrected, 0, size).widened(rounding(largest_zero))
+  bounds.are_under(limit.least_rms()) else exact.goes_flat(samples, around, column, size, limit)
 }
 
 // Every stretch is judged, wherever it starts, so that a tube that blocks partway through is caught
 // too. They're taken `size` at a time, and a run that's shorter than a stretch is judged whole.
 fn has_flat_stretch(run: Run, column: Int, limits: Limits) -> Bool {
   size = min(limits.stretch, run.samples.size)
+  limit = Limit { part: limits.flat_below, q: run.header.q }
   for from in 0..=run.samples.size - size by size {
     samples = run.samples[from..].first_items(2 * size - 1)
-    if goes_flat(samples, run.zeros, column, size, limits.flat_below * run.header.q) { return true }
+    if goes_flat(samples, run.zeros, column, size, limit) { return true }
   }
 
   false
@@ -125,9 +138,8 @@ fn has_flat_stretch(run: Run, column: Int, limits: Limits) -> Bool {
 
 fn is_jump(before: F64, after: F64, limit: Limit) -> Bool {
   move = (after - before).abs()
-  doubt = rounding(before.abs() + after.abs())
-  Bounds { low: move - doubt, high: move + doubt }.are_above(limit.as_ceiling())
-    else exact.is_jump(before, after, limit)
+  bounds = Bounds { low: move, high: move }.widened(rounding(before.abs() + after.abs()))
+  bounds.are_above(limit.largest_move()) else exact.is_jump(before, after, limit)
 }
 
 fn has_zero_jump(run: Run, column: Int, limits: Limits) -> Bool {
@@ -159,7 +171,7 @@ pub fn fault_of(run: Run, sensor: Sensor, limits: Limits) -> Fault? {
       (before, after) =
         (run.zeros[at - 1].pressures[sensor - 1], run.zeros[at].pressures[sensor - 1])
       least_move = (after - before).abs() - (4e-15 * (before.abs() + after.abs()) + 1e-300)
-      not (least_move > limits.max_drift * run.header.q * 1.0000005)
+      not (least_move > limits.max_drift * run.header.q * 1.0000004)
     }
   }
 

@@ -131,7 +131,7 @@ test "a leak is flat though the samples are unevenly spaced" (gaps: [u8; 6], sta
     samples.push(Scan { time, pressures: [300.0 - F64(micros) / 5000.0] })
   }
 
-  expect least_fluctuation(samples, 0, samples.size) < 1e-4
+  expect goes_flat(samples, [], 0, samples.size, Limit { part: 1e-4, q: 1.0 })
 }
 
 test "a run's last samples are flat only if they fill a stretch" {
@@ -200,6 +200,10 @@ test "a zero may move by exactly the limit, but not by a millionth more, whateve
 
 test "gusts that are too faint to square as floats still aren't flat" {
   expect judge([0.0, 1e-162, 0.0], q: 1e-162) is none
+}
+
+test "a leak that's steep enough to drown in rounding is still flat" {
+  expect judge([-34_665_069.0, -103_995_207.0, -173_325_345.0, -242_655_483.0]) == :flat
 }
 
 // Counts for each second. They're small enough that a reading has at most 15 digits.
