@@ -1,10 +1,6 @@
 # Notes
 
 ## Open questions
-- **What should happen when a dead tap has no working tap on its face within `--reach`?** The ticket
-  doesn't say. Its area can't be dropped (rule 2) or go to a farther tap (rule 13). So for now that
-  run is left out, with a notice that names the tap, as when a whole face is dead. One such tap costs
-  the whole direction, which may be the worst one, and a tap that's always `off` can cost every run.
 - **Should a reading of exactly RANGE still kill its tap?** "Being exactly on a limit never kills a tap"
   is taken to be about `flat` and `zero_jumped` (rule 16). A saturated sensor reads exactly its range,
   so that's still `out_of_range`. Otherwise a clipped gust would pass for a true peak, against rule 8.
@@ -46,7 +42,7 @@
   begin with RUN, a word with DIRECTION in it, or Q as a word, in either case.
 - A zero or a sample with a value that isn't a number is rejected whole.
 - A misplaced blank scan is only rejected, even if its time is out of order or it's a sample before
-  the first RUN.
+  the first RUN. But any scan before the SENSORS row, even a blank one, has the log refused.
 - There's no least Q, so a run is never left out just for having little wind.
 - A last row with no line ending may have lost digits, so its record is rejected.
 - Each ZERO stands alone. Several in a row aren't averaged, and a sample uses the nearest on each side.

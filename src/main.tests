@@ -166,6 +166,14 @@ test "blank scans change no result, wherever they are and whatever their times" 
   })
 }
 
+test "any scan before the SENSORS row has the log refused, even a blank one" with scenarios {
+  scan = "{each("SAMPLE", "ZERO")} 0 {each("NaN NaN NaN NaN", "0 0 0 0")}"
+  with_example(() => {
+    expect reduce_text("{scan}\n{example_log}")
+      == refused("line 1: the log must begin with a SENSORS row")
+  })
+}
+
 test "a scan with any number is taken in, even a saturated one with no tap" with scenarios {
   scan = "{each("SAMPLE", "ZERO")} 3.5 NaN NaN NaN {each("7", "500", "-500")}"
   with_example(() => {
