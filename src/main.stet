@@ -8,6 +8,7 @@ import ./building { Building }
 import ./cover { Reach }
 import ./health { Limits, Stretch }
 import ./layout { Layout }
+import ./loads { Load, Total }
 import ./log { LogError, Parser }
 import ./reduce { Reduced }
 import ./report
@@ -55,18 +56,21 @@ fn save_records(reduced: Reduced, edit folder: TreeWriter) {
     TreeWriter.add_file.calls.size == reduced.records.size + Int(reduced.totals is not none)
   }
 
-  claim before report.base_csv(record) { reduced.totals is some(totals) and totals.base == record }
-  claim before report.record_csv(loads) {
-    any record in reduced.records { record.loads == loads }
+  claim before report.record_csv<Total>(record) {
+    reduced.totals is some(totals) and totals.base == record
+  }
+
+  claim before report.record_csv<Load>(loads) {
+    any record in reduced.records { record.instants == loads }
   }
 
   for record in reduced.records {
     name = "floor-{record.floor}/run-{reduced.header.run}.csv"
-    folder.add_file(name, add => add(report.record_csv(record.loads)))
+    folder.add_file(name, add => add(report.record_csv(record.instants)))
   }
 
   if reduced.totals is some(totals) {
-    folder.add_file("base/run-{reduced.header.run}.csv", add => add(report.base_csv(totals.base)))
+    folder.add_file("base/run-{reduced.header.run}.csv", add => add(report.record_csv(totals.base)))
   }
 }
 

@@ -1,18 +1,15 @@
 // Takes one run from raw scans to floor loads.
 import ./cover { DeadFace, OutOfReach, Reach, Share }
 import ./health { Fault, Limits }
-import ./loads { Floor, Load }
+import ./loads { Floor, Load, Total }
 import ./log { Header }
-import ./peaks { Measure, Peak }
+import ./peaks { Instant, Measure, Peak, Record }
 import ./layout { Layout, Plan }
 import ./runs { Run }
 import ./scans { Scan }
 import ./taps { Tap }
-import ./total_peaks { FloorLoad, LoadCase, TotalMeasure, TotalPeak }
 import ./totals { Totals }
 import ./tubing { Sensor }
-
-pub data FloorRecord { floor: Int, loads: List<Load> }
 
 // `tap` is a position in the table.
 pub data DeadTap { tap: Size, sensor: Sensor?, fault: Fault, shares: List<Share> }
@@ -38,7 +35,7 @@ pub data Reduced {
   untapped_sensors: List<Sensor>,
 
   // From the lowest floor up. Every record has a load for each sample.
-  records: List<FloorRecord>,
+  records: List<Record<Load>>,
 
   // Only real floors have totals.
   totals: Totals?,
@@ -80,14 +77,22 @@ spec fn Workings.has_no_drift(self, run: Run) -> Bool {
 // Every floor has a record, made from those sensors, shares and corrected samples.
 spec fn Workings.gives(
   self,
-  records: [FloorRecord],
+  records: [Record<Load>],
   model: [Tap],
   plans: [Plan],
   scale: F64,
 ) -> Bool {
   records.size == plans.size and every at, record in records {
     record.floor == plans[at].floor
-      and loads.is_record_of(record.loads, plans[at], model, @shares, @sensors, scale, @corrected)
+      and loads.is_record_of(
+        record.instants,
+        plans[at],
+        model,
+        @shares,
+        @sensors,
+        scale,
+        @corrected,
+      )
   }
 }
 
@@ -182,13 +187,24 @@ pub spec fn Reduced.stays_within(self, model: [Tap], reach: Reach?) -> Bool {
   }
 }
 
-// The totals are of this run and these floors, and each record keeps time with the base's.
+// Every floor's totals, from the top down. There are none without real floors.
+pub spec fn Reduced.total_records(self) -> [Record<Total>] {
+  added = @totals else return []
+  added.envelope.records
+}
+
+// Every record is of this run, the totals are of these floors, and each floor keeps time with the
+// base.
 pub spec fn Reduced.is_in_step(self) -> Bool {
-  added = @totals else return true
-  added.records.map(record => record.floor) == @records.map(record => record.floor)
-    and every peak in added.peaks { identical(peak.header, @header) }
-    and every record in @records {
-      record.loads.map(load => load.time) == added.base.map(total => total.load.time)
+  every record in @records { identical(record.header, @header) }
+    and every record in @total_records() { identical(record.header, @header) }
+    and if @totals is some(added) {
+      @total_records().size == @records.size and every at, record in @records {
+        record.floor == @total_records()[@records.size - 1 - at].floor
+          and record.instants.map(load => load.time) == added.base.map(total => total.load.time)
+      }
+    } else {
+      true
     }
 }
 
@@ -266,13 +282,13 @@ pub fn reduce(
   runs.remove_drift(edit run.samples, run.zeros)
   scale = target_q / run.header.q
   floors = layout.plans.map(plan => Floor.new(plan, model, shares, sensors, scale))
-  var records = List<FloorRecord>()
+  var records = List<Record<Load>>()
   for floor in floors {
     record = floor.record(run.samples) catch e {
       fail LeftOut { reason: "the load on floor {e.floor} at time {e.time} is too large to record" }
     }
 
-    records.push(FloorRecord { floor: floor.number, loads: record })
+    records.push(Record { header: run.header, floor: floor.number, instants: record })
   }
 
   var added: Totals? = none
@@ -307,82 +323,51 @@ pub fn reduce(
   }
 }
 
-// Whether this peak's load is one that its floor really had, in the run that it names.
-pub spec fn Reduced.has_load_of(self, peak: Peak) -> Bool {
-  identical(peak.header, @header)
-    and any record in @records { record.floor == peak.floor and record.loads.has(peak.load) }
-}
+pub data FloorLoad { floor: Int, load: Load }
 
-// Whether there's a peak for this floor and measure that no load in the record is worse than.
-pub spec fn FloorRecord.is_within(self, found: [Peak], measure: Measure) -> Bool {
-  any peak in found {
-    peak.floor == @floor
-      and peak.measure == measure
-      and every load in @loads { not peaks.is_worse(measure, load, peak.load) }
+// The base at one instant, and every floor's own load then, from the lowest floor up.
+pub data LoadCase { base: Total, loads: List<FloorLoad> }
+
+pub LoadCase is Instant {
+  fn as_total(self) -> Total {
+    claim result == @base
+
+    @base
   }
-}
-
-// Returns every measure's peak for each floor.
-pub fn Reduced.peaks(self) -> List<Peak> {
-  claim every peak in result { @has_load_of(peak) }
-  claim every record in @records {
-    every measure: Measure { record.is_within(result, measure) }
-  }
-
-  var found = List<Peak>()
-  for record in @records {
-    for measure in Measure.all {
-      load = peaks.peak_of(record.loads, measure)
-      found.push(Peak { header: @header, floor: record.floor, measure, load })
-    }
-  }
-
-  found
-}
-
-// Whether this peak's total is one that its floor really had, in the run that it names.
-pub spec fn Reduced.has_total_of(self, peak: TotalPeak) -> Bool {
-  identical(peak.header, @header)
-    and @totals is some(added)
-    and totals.has_total_of(added.records, peak)
-}
-
-// Whether each floor has a peak for this measure that none of its totals is worse than.
-pub spec fn Reduced.totals_are_within(self, found: [TotalPeak], measure: TotalMeasure) -> Bool {
-  added = @totals else return true
-  every record in added.records { record.is_within(found, measure) }
 }
 
 // Whether this case is one sample of the run that it names, at the base and on every floor.
-pub spec fn Reduced.has_instant_of(self, case: LoadCase) -> Bool {
-  identical(case.header, @header)
+pub spec fn Reduced.has_instant_of(self, peak: Peak<LoadCase>) -> Bool {
+  case = peak.instant
+  identical(peak.header, @header)
     and case.loads.map(own => own.floor) == @records.map(record => record.floor)
     and every own in case.loads { own.load.time == case.base.load.time }
     and @totals is some(added)
     and any at, total in added.base {
-      total == case.base and every i, own in case.loads { @records[i].loads.get(at) == own.load }
+      total == case.base and every i, own in case.loads { @records[i].instants.get(at) == own.load }
     }
 }
 
 // Whether there's a case for this measure that no instant at the base is worse than.
-pub spec fn Reduced.base_is_within(self, cases: [LoadCase], measure: TotalMeasure) -> Bool {
+pub spec fn Reduced.base_is_within(self, cases: [Peak<LoadCase>], measure: Measure) -> Bool {
   added = @totals else return true
   any case in cases {
     case.measure == measure
-      and every total in added.base { not total_peaks.is_worse(measure, total, case.base) }
+      and every total in added.base { not peaks.is_worse(measure, total, case.instant.base) }
   }
 }
 
 // Returns a case for each of the base's peaks in this run, if it has totals.
-pub fn Reduced.load_cases(self) -> List<LoadCase> {
+pub fn Reduced.load_cases(self) -> List<Peak<LoadCase>> {
   proved require @is_in_step()
   claim every case in result { @has_instant_of(case) }
-  claim every measure: TotalMeasure { @base_is_within(result, measure) }
+  claim every measure: Measure { @base_is_within(result, measure) }
 
   added = @totals else return []
-  TotalMeasure.all.map(measure => {
-    at = total_peaks.find_peak(added.base, measure)
-    own = @records.map(record => FloorLoad { floor: record.floor, load: record.loads[at] })
-    LoadCase { header: @header, measure, base: added.base[at], loads: own }
+  Measure.all.map(measure => {
+    at = peaks.find_peak(added.base, measure)
+    own = @records.map(record => FloorLoad { floor: record.floor, load: record.instants[at] })
+    instant = LoadCase { base: added.base[at], loads: own }
+    Peak { header: @header, floor: @records[0].floor, measure, instant }
   })
 }

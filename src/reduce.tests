@@ -25,7 +25,7 @@ fn reduced(run: Run, table: Str = wall, reach: Reach? = none) -> Reduced {
 }
 
 fn forces(run: Run) -> Text {
-  "{reduced(run).records.map(record => record.loads.map(load => F64(load.fx)))}"
+  "{reduced(run).records.map(record => record.instants.map(load => F64(load.fx)))}"
 }
 
 const gusts = [10.0, 40.0, 10.0]
@@ -67,8 +67,8 @@ test "a run in a faster wind is scaled down" {
 
 test "two taps that peak at different times aren't added up" {
   one_floor = wall.replace("B,west,2,-1,0,2,180,10", "B,west,1,-1,0,2,180,1")
-  peak = reduced(run_of(1, gusts, lulls), one_floor).peaks()[0]
-  expect peak.load == Load { time: 2, force: 45, fx: 45, fy: 0, mz: 0 }  // Not 40 + 30.
+  peak = reduced(run_of(1, gusts, lulls), one_floor).records[0].peaks()[0]
+  expect peak.instant == Load { time: 2, force: 45, fx: 45, fy: 0, mz: 0 }  // Not 40 + 30.
 }
 
 test "a run that can't be trusted is left out" {

@@ -1,65 +1,59 @@
 // The text of the results.
 import csv
 import unicode
+import ./envelope { Envelope }
 import ./loads { Load, Total }
-import ./log { Header }
-import ./peaks { Measure, Peak }
+import ./peaks { Instant, Measure, Peak }
+import ./reduce { LoadCase }
 import ./study { Study }
-import ./total_peaks { LoadCase, TotalMeasure, TotalPeak }
 
-const load_columns = "time,force,fx,fy,mz"
-const peak_columns = "floor,peak,direction,run"
-const total_columns = "{load_columns},moment,mx,my"
+// How an instant is written in a CSV file.
+pub trait Cells: Instant {
+  const columns: Str
+  cells(self) -> Text
+}
 
-fn load_cells(load: Load) -> Text { "{load.time},{load.force},{load.fx},{load.fy},{load.mz}" }
+Load is Cells {
+  columns = "time,force,fx,fy,mz"
+  fn cells(self) -> Text { "{@time},{@force},{@fx},{@fy},{@mz}" }
+}
 
-pub fn record_csv(record: [Load]) -> Text {
-  var text = "{load_columns}\n"
-  for load in record { text += "{load_cells(load)}\n" }
+Total is Cells {
+  columns = "time,force,fx,fy,mz,moment,mx,my"
+  fn cells(self) -> Text { "{@load.cells()},{@moment},{@mx},{@my}" }
+}
+
+pub fn record_csv<T: Cells>(instants: [T]) -> Text {
+  var text = "{T.columns}\n"
+  for instant in instants { text += "{instant.cells()}\n" }
   text
 }
 
-fn total_cells(total: Total) -> Text {
-  "{load_cells(total.load)},{total.moment},{total.mx},{total.my}"
-}
-
-pub fn base_csv(record: [Total]) -> Text {
-  var text = "{total_columns}\n"
-  for total in record { text += "{total_cells(total)}\n" }
-  text
-}
-
-fn peak_cells(floor: Int, name: Str, header: Header) -> Text {
-  "{floor},{name},{header.direction},{header.run}"
-}
-
-fn peaks_csv(peaks: [Peak]) -> Text {
-  var text = "{peak_columns},{load_columns}\n"
-  for peak in peaks.sorted_by(peak => peak.floor) {
-    text += "{peak_cells(peak.floor, peak.measure.name, peak.header)},{load_cells(peak.load)}\n"
+fn peaks_csv<T: Cells>(peaks: [Peak<T>]) -> Text {
+  var text = "floor,peak,direction,run,{T.columns}\n"
+  for peak in peaks {
+    text += "{peak.floor},{peak.measure.name},{peak.header.direction},{peak.header.run},"
+    text += "{peak.instant.cells()}\n"
   }
 
   text
 }
 
-fn total_peaks_csv(peaks: [TotalPeak]) -> Text {
-  var text = "{peak_columns},{total_columns}\n"
-  for peak in peaks.sorted_by(peak => peak.floor) {
-    text += "{peak_cells(peak.floor, peak.measure.name, peak.header)},{total_cells(peak.total)}\n"
-  }
-
-  text
+fn each_run_csv<T: Cells>(envelope: Envelope<T>) -> Text {
+  peaks_csv(envelope.peaks.sorted_by(peak => peak.floor))
 }
 
-fn load_cases_csv(cases: [LoadCase]) -> Text {
-  var text = "{peak_columns},{load_columns}\n"
-  for case in cases {
-    for own in case.loads {
-      text += "{peak_cells(own.floor, case.measure.name, case.header)},{load_cells(own.load)}\n"
-    }
-  }
+fn worst_csv<T: Cells>(envelope: Envelope<T>) -> Text {
+  peaks_csv(Measure.all.flat_map(measure => envelope.worst(measure)).sorted_by(peak => peak.floor))
+}
 
-  text
+// Each case has a row for every floor.
+fn load_cases_csv(cases: [Peak<LoadCase>]) -> Text {
+  peaks_csv(cases.flat_map(case => {
+    case.instant.loads.map(own => {
+      Peak { header: case.header, floor: own.floor, measure: case.measure, instant: own.load }
+    })
+  }))
 }
 
 fn runs_csv(study: Study) -> Text {
@@ -100,10 +94,9 @@ fn dead_taps_csv(study: Study) -> Text {
 fn total_files(study: Study) -> List<(Text, Text)> {
   if study.layout.real is none { return [] }
 
-  worst = TotalMeasure.all.flat_map(measure => study.worst_totals(measure))
   [
-    ("total-worst.csv", total_peaks_csv(worst)),
-    ("total-peaks.csv", total_peaks_csv(study.total_peaks)),
+    ("total-worst.csv", worst_csv(study.totals)),
+    ("total-peaks.csv", each_run_csv(study.totals)),
     ("load-cases.csv", load_cases_csv(study.worst_cases())),
   ]
 }
@@ -111,8 +104,8 @@ fn total_files(study: Study) -> List<(Text, Text)> {
 // Returns the name and the text of each file that's about the whole log.
 pub fn summary_files(study: Study) -> List<(Text, Text)> {
   [
-    ("worst.csv", peaks_csv(Measure.all.flat_map(measure => study.worst(measure)))),
-    ("peaks.csv", peaks_csv(study.peaks)),
+    ("worst.csv", worst_csv(study.loads)),
+    ("peaks.csv", each_run_csv(study.loads)),
     ("runs.csv", runs_csv(study)),
     ("dead-taps.csv", dead_taps_csv(study)),
     ("notices.txt", study.notices.map(notice => "{notice.message()}\n").join("")),
@@ -143,7 +136,7 @@ fn base_table(study: Study) -> Text {
 
   var rows: List<List<Text>> = [["peak", "direction", "run", "value"]]
   for case in study.worst_cases() {
-    value = case.measure.value(case.base)
+    value = case.measure.value(case.instant.base)
     rows.push([case.measure.name, "{case.header.direction}", "{case.header.run}", "{value}"])
   }
 
@@ -153,8 +146,8 @@ fn base_table(study: Study) -> Text {
 // What's printed at the end: the worst direction for each floor, and for the base.
 pub fn summary(study: Study) -> Text {
   var rows: List<List<Text>> = [["floor", "direction", "run", "force", "fx", "fy", "mz"]]
-  for peak in study.worst(:force) {
-    load = peak.load
+  for peak in study.loads.worst(:force) {
+    load = peak.instant
     rows.push([
       "{peak.floor}",
       "{peak.header.direction}",

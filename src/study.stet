@@ -1,14 +1,15 @@
 // Follows a whole log: reduces each run as it finishes, and keeps what the summaries need.
 import ./cover { Reach }
+import ./envelope { Envelope }
 import ./health { Limits }
 import ./layout { Layout }
+import ./loads { Load, Total }
 import ./log { Entry, Header, Progress }
 import ./peaks { Measure, Peak }
-import ./reduce { DeadTap, Reduced }
+import ./reduce { DeadTap, LoadCase, Reduced }
 import ./runs { Collector }
 import ./scans { Scanner, Time }
 import ./taps { Tap }
-import ./total_peaks { LoadCase, TotalMeasure, TotalPeak }
 import ./tubing { RunNumber, Sensor }
 
 // The table names a sensor that the log doesn't have.
@@ -68,9 +69,9 @@ pub type Study {
   pub readonly collector: Collector,
   last_run: RunNumber? = none,
   pub readonly runs: List<RunSummary> = [],
-  pub readonly peaks: List<Peak> = [],
-  pub readonly total_peaks: List<TotalPeak> = [],
-  load_cases: List<LoadCase> = [],
+  pub readonly loads: Envelope<Load> = Envelope.new(),
+  pub readonly totals: Envelope<Total> = Envelope.new(),
+  load_cases: List<Peak<LoadCase>> = [],
   untapped_sensors: Set<Sensor> = Set(),
   pub readonly notices: List<Notice> = [],
 
@@ -142,30 +143,16 @@ pub type Study {
       and run.dead_taps == @reductions[at].dead_taps
   }
 
-  claim every peak in @peaks {
-    any reduced in @reductions { reduced.has_load_of(peak) }
-  }
-  claim every reduced in @reductions {
-    every record in reduced.records {
-      @layout.floors().has(record.floor)
-        and every measure: Measure { record.is_within(@peaks, measure) }
-    }
-  }
+  claim identical(@loads.records, @reductions.flat_map(reduced => reduced.records))
 
   // So are the peaks of its totals, and its load cases.
-  claim every peak in @total_peaks {
-    any reduced in @reductions { reduced.has_total_of(peak) }
-  }
-
+  claim identical(@totals.records, @reductions.flat_map(reduced => reduced.total_records()))
   claim every case in @load_cases {
     any reduced in @reductions { reduced.has_instant_of(case) }
   }
 
   claim every reduced in @reductions {
-    every measure: TotalMeasure {
-      reduced.totals_are_within(@total_peaks, measure)
-        and reduced.base_is_within(@load_cases, measure)
-    }
+    every measure: Measure { reduced.base_is_within(@load_cases, measure) }
   }
 
   claim every reduced in @reductions {
@@ -317,8 +304,8 @@ pub fn Study.reduce_next(edit self, log_has_ended: Bool) -> Reduced? {
       dead_taps: reduced.dead_taps,
     })
 
-    @peaks.append(reduced.peaks())
-    if reduced.totals is some(totals) { @total_peaks.extend(totals.peaks) }
+    @loads.add_all(Envelope.of(reduced.records))
+    if reduced.totals is some(totals) { @totals.add_all(totals.envelope) }
     @load_cases.append(reduced.load_cases())
     @untapped_sensors.extend(reduced.untapped_sensors)
     @reductions = proof_only(@reductions + [reduced])
@@ -353,88 +340,8 @@ pub fn Study.note_lost_taps(edit self) {
   if not unnamed.is_empty() { @notices.push(:no_tap(unnamed.sorted())) }
 }
 
-// Returns each floor's worst peak by this measure, from the lowest floor up.
-pub fn Study.worst(self, measure: Measure) -> List<Peak> {
-  // Each is a load that its floor had, and no instant of any reduced run had a worse one.
-  claim every peak in result {
-    peak.measure == measure and any reduced in @reductions { reduced.has_load_of(peak) }
-  }
-
-  claim every reduced in @reductions {
-    every record in reduced.records { record.is_within(result, measure) }
-  }
-
-  claim every i in 0..result.size {
-    every j in 0..i { result[j].floor < result[i].floor }
-  }
-
-  floors = @layout.floors()
-  by_floor = @peaks.group_by(peak => peak.floor)
-  prove every floor in floors {
-    by_floor.get(floor) is not some(group) or every peak in group {
-      any kept in @peaks { identical(kept, peak) }
-    }
-  }
-
-  prove every peak in @peaks {
-    by_floor.get(peak.floor) is some(group) and any kept in group { identical(kept, peak) }
-  }
-
-  proof keeps_floors_in_order(
-    floors,
-    floor => peaks.worst_of(try by_floor.get(floor), floor, measure),
-  )
-  floors.filter_map(floor => peaks.worst_of(try by_floor.get(floor), floor, measure))
-}
-
-// Returns the worst peak of each floor's totals by this measure, from the lowest floor up.
-pub fn Study.worst_totals(self, measure: TotalMeasure) -> List<TotalPeak> {
-  // Each is a total that its floor had, and no instant of any reduced run had a worse one.
-  claim every peak in result {
-    peak.measure == measure and any reduced in @reductions { reduced.has_total_of(peak) }
-  }
-
-  claim every reduced in @reductions { reduced.totals_are_within(result, measure) }
-
-  // No floor has a milder one beside it.
-  claim every peak in result {
-    every other in result {
-      if other.floor == peak.floor { identical(other, peak) }
-    }
-  }
-
-  floors = @layout.floors()
-  by_floor = @total_peaks.group_by(peak => peak.floor)
-  prove every floor in floors {
-    by_floor.get(floor) is not some(group) or every peak in group {
-      any kept in @total_peaks { identical(kept, peak) }
-    }
-  }
-
-  prove every peak in @total_peaks {
-    by_floor.get(peak.floor) is some(group) and any kept in group { identical(kept, peak) }
-  }
-
-  worst = floors.filter_map(floor => total_peaks.worst_of(try by_floor.get(floor), floor, measure))
-  prove every reduced in @reductions {
-    reduced.totals is not some(added) or every record in added.records { floors.has(record.floor) }
-  }
-
-  prove every peak in @total_peaks {
-    if peak.measure == measure and floors.has(peak.floor) {
-      any kept in worst {
-        kept.floor == peak.floor
-          and kept.measure == measure
-          and not total_peaks.is_worse(measure, peak.total, kept.total)
-      }
-    }
-  }
-
-  worst
-}
-
 // Returns the load case for each of the base's worst peaks in turn.
-pub fn Study.worst_cases(self) -> List<LoadCase> {
+pub fn Study.worst_cases(self) -> List<Peak<LoadCase>> {
   // Each is one instant on every floor, and no instant of any reduced run was worse at the base.
   claim every case in result {
     any reduced in @reductions { reduced.has_instant_of(case) }
@@ -446,38 +353,20 @@ pub fn Study.worst_cases(self) -> List<LoadCase> {
 
   // No measure lacks its case.
   claim every reduced in @reductions {
-    every measure: TotalMeasure { reduced.base_is_within(result, measure) }
+    every measure: Measure { reduced.base_is_within(result, measure) }
   }
 
-  worst = TotalMeasure.all.filter_map(measure => total_peaks.worst_case(@load_cases, measure))
+  worst = Measure.all.filter_map(measure => peaks.worst_of(@load_cases, measure))
   prove every case in @load_cases {
-    total_peaks.worst_case(@load_cases, case.measure) is some(found)
+    peaks.worst_of(@load_cases, case.measure) is some(found)
       and any kept in worst { identical(kept, found) }
   }
 
   prove every case in @load_cases {
     any kept in worst {
-      kept.measure == case.measure and not total_peaks.is_worse(case.measure, case.base, kept.base)
+      kept.measure == case.measure and not peaks.is_worse(case.measure, case.instant, kept.instant)
     }
   }
 
   worst
-}
-
-proof fn keeps_floors_in_order(floors: [Int], worst_on: fn(Int) -> Peak?) {
-  require every i in 0..floors.size {
-    every j in 0..i { floors[j] < floors[i] }
-  }
-
-  require every floor in floors { worst_on(floor) is not some(peak) or peak.floor == floor }
-
-  spec found = floors.filter_map(worst_on)
-  claim every i in 0..found.size {
-    every j in 0..i { found[j].floor < found[i].floor }
-  }
-
-  if not floors.is_empty() {
-    lower = floors[..floors.size - 1]
-    keeps_floors_in_order(lower, worst_on)
-  }
 }

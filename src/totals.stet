@@ -1,42 +1,20 @@
 // Adds up everything on and above each floor, one instant at a time.
 import ./building { Level }
+import ./envelope { Envelope }
 import ./loads { Floor, Sums, TooLarge, Total }
 import ./log { Header }
+import ./peaks { Record }
 import ./scans { Scan, Time }
-import ./total_peaks { TotalMeasure, TotalPeak }
-
-pub data TotalRecord { floor: Int, totals: List<Total> }
-
-// Whether there's a peak for this floor and measure that no total in the record is worse than.
-pub spec fn TotalRecord.is_within(self, found: [TotalPeak], measure: TotalMeasure) -> Bool {
-  any peak in found {
-    peak.floor == @floor
-      and peak.measure == measure
-      and every total in @totals { not total_peaks.is_worse(measure, total, peak.total) }
-  }
-}
-
-// Whether this peak's total is one that its floor really had.
-pub spec fn has_total_of(records: [TotalRecord], peak: TotalPeak) -> Bool {
-  any record in records { record.floor == peak.floor and record.totals.has(peak.total) }
-}
 
 // One run's totals.
 pub type Totals {
   // The lowest floor's, at each sample.
   pub readonly base: List<Total>,
-  pub readonly peaks: List<TotalPeak>,
 
-  // Every floor's, from the lowest up. Only the base's are kept in memory.
-  pub readonly records: ProofOnly<List<TotalRecord>>,
+  // Every floor's peaks, from the top floor down.
+  pub readonly envelope: Envelope<Total>,
 }
-  claim @records.size > 0 and @base == @records[0].totals
-
-  // Each peak comes from one instant, and no instant had a worse one.
-  claim every peak in @peaks { has_total_of(@records, peak) }
-  claim every record in @records {
-    every measure: TotalMeasure { record.is_within(@peaks, measure) }
-  }
+  claim @envelope.records.last() is some(lowest) and lowest.instants == @base
 
 // The unrounded loads of the floor at `from` and of each one above it, once each, at the one
 // sample.
@@ -66,25 +44,26 @@ spec fn is_rounded(total: Total, sums: Sums, time: Time) -> Bool {
     and loads.amount((sums.mx * sums.mx + sums.my * sums.my).sqrt()) == total.moment
 }
 
-spec fn TotalRecord.adds_up(
-  self,
+spec fn adds_up(
+  record: Record<Total>,
   levels: [Level],
   floors: [Floor],
   from: Int,
   samples: [Scan],
 ) -> Bool {
   0 <= from < levels.size
-    and @floor == levels[from].floor
-    and @totals.size == samples.size
+    and record.floor == levels[from].floor
+    and record.instants.size == samples.size
     and every at, sample in samples {
-      is_rounded(@totals[at], carried(levels, floors, from, sample), sample.time)
+      is_rounded(record.instants[at], carried(levels, floors, from, sample), sample.time)
     }
 }
 
 // Every floor has a total at each sample.
 pub spec fn Totals.come_from(self, levels: [Level], floors: [Floor], samples: [Scan]) -> Bool {
-  @records.size == levels.size
-    and every from, record in @records { record.adds_up(levels, floors, from, samples) }
+  @envelope.records.size == levels.size and every down, record in @envelope.records {
+    adds_up(record, levels, floors, levels.size - 1 - down, samples)
+  }
 }
 
 // What's above a floor acts at its top, and so also overturns it about its bottom.
@@ -142,20 +121,6 @@ fn add_floor(level: Level, floor: Floor, samples: [Scan], edit sums: [Sums]) -> 
   record
 }
 
-fn peaks_of(header: Header, floor: Int, record: [Total]) -> List<TotalPeak> {
-  claim every peak in result {
-    identical(peak.header, header) and peak.floor == floor and record.has(peak.total)
-  }
-
-  claim every measure: TotalMeasure {
-    TotalRecord { floor, totals: record }.is_within(result, measure)
-  }
-
-  TotalMeasure.all.map(measure => {
-    TotalPeak { header, floor, measure, total: record[total_peaks.find_peak(record, measure)] }
-  })
-}
-
 // `floors` has an item for each level. They're added from the top down, so that each one's totals
 // can be dropped once its peaks are found.
 pub fn add_up(header: Header, levels: [Level], floors: [Floor], samples: [Scan]) -> Totals {
@@ -166,27 +131,28 @@ pub fn add_up(header: Header, levels: [Level], floors: [Floor], samples: [Scan])
   }
 
   claim if succeeds {
-    every peak in result.peaks { identical(peak.header, header) }
+    every record in result.envelope.records { identical(record.header, header) }
   }
 
   claim if fails { add_floor failed _ }
 
   var sums = List.filled(samples.size, loads.no_load)
-  var record = List<Total>(), peaks = List<TotalPeak>()
-  spec var records: [TotalRecord] = []
+  var lowest = List<Total>(), envelope = Envelope<Total>.new()
   for at, level in reverse levels {
     invariant sums.size == samples.size
       and every i, sample in samples { identical(sums[i], carried(levels, floors, at, sample)) }
 
-    invariant records.size == levels.size - at
-      and every i, done in records { done.adds_up(levels, floors, at + i, samples) }
+    invariant envelope.records.size == levels.size - at and every down, done in envelope.records {
+      adds_up(done, levels, floors, levels.size - 1 - down, samples)
+    }
 
-    invariant records.is_empty() or record == records[0].totals
+    invariant envelope.records.last() is not some(done) or done.instants == lowest
 
-    record = add_floor(level, floors[at], samples, edit sums)
-    peaks.append(peaks_of(header, level.floor, record))
-    spec records = [TotalRecord { floor: level.floor, totals: record }] + records
+    instants = add_floor(level, floors[at], samples, edit sums)
+    record = Record { header, floor: level.floor, instants }
+    envelope.add(record)
+    lowest = take record.instants
   }
 
-  Totals { base: record, peaks, records: proof_only(records) }
+  Totals { base: lowest, envelope }
 }

@@ -34,15 +34,15 @@ test "a push along +x overturns about +y, and one along +y about -x" {
 
 test "floors that peak at different times aren't added up, and each overturns about its own bottom" {
   pair = tower("A,w,1,0,0,0,180,1,1,,0,2\nB,w,1,0,0,0,180,1,2,,2,6\n", "1,0,2\n2,2,6")
-  peaks = pair.totals([[40.0, 5.0], [10.0, 30.0], [30.0, 10.0]]).peaks
+  peaks = pair.totals([[40.0, 5.0], [10.0, 30.0], [30.0, 10.0]]).envelope.peaks
   found = peaks
     .filter(peak => peak.measure is :force | :moment)
     .map(
       peak => (
         peak.floor,
         peak.measure,
-        F64(peak.total.load.time),
-        F64(peak.measure.value(peak.total)),
+        F64(peak.instant.load.time),
+        F64(peak.measure.value(peak.instant)),
       )
     )
   expect found == [
