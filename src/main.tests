@@ -9,6 +9,8 @@ import server/scenarios {
 
 const example_taps: Str = embed "../example/taps.csv"
 const example_log: Str = embed "../example/tunnel.log"
+const example_walls: Str = embed "../example/taps-with-heights.csv"
+const example_floors: Str = embed "../example/floors.csv"
 
 const example_summary = """
   Worst direction for each floor, in N and N m, at a dynamic pressure of 100 Pa
@@ -19,17 +21,41 @@ const example_summary = """
 
   """
 
-fn with_example(scene: fn()) {
+// Runs `scene` on a machine with the files taps, log and floors. Any that isn't given is the
+// example's.
+fn with_inputs(
+  table: Str = example_taps,
+  log: Str = example_log,
+  floors: Str = example_floors,
+  scene: fn(),
+) {
   scenarios.run(
     main,
     autostart: false,
-    files: [("taps", example_taps), ("log", example_log)],
+    files: [("taps", table), ("log", log), ("floors", floors)],
     scene,
   )
 }
 
+// Gives the log on standard input.
 fn reduce_text(text: Str, options: Str = "") -> CommandResult {
   run_command("{options} taps - out", input: text)
+}
+
+// Which way a line of taps runs along its wall.
+table Line | dy: Int | dz: Int {
+  upward   | 0       | 1
+  sideways | 1       | 0
+}
+
+// Taps A, B and C, or the first two, are 1 m apart on floor 1, and are piped to sensors 1, 2 and 3.
+fn west_taps(count: Int, line: Line) -> Text {
+  var table = "tap,face,floor,x,y,z,facing,area,sensor,changes\n"
+  for at, name in ["A", "B", "C"][..count] {
+    table += "{name},west,1,-1,{at * line.dy},{1 + at * line.dz},180,1,{at + 1},\n"
+  }
+
+  table
 }
 
 fn refused(message: Str) -> CommandResult {
@@ -47,7 +73,7 @@ fn expect_notices(result: CommandResult, notices: [Text]) {
 }
 
 test "the example gives each floor's records and worst direction" with scenarios {
-  with_example(() => {
+  with_inputs(() => {
     expect run_command("taps log out") == CommandResult { stdout: example_summary }
     expect read_file("out/floor-2/run-2.csv") == """
       time,force,fx,fy,mz
@@ -60,7 +86,7 @@ test "the example gives each floor's records and worst direction" with scenarios
 }
 
 test "the example's peaks, runs and dead taps are saved" with scenarios {
-  with_example(() => {
+  with_inputs(() => {
     expect run_command("taps log out").exit_code == 0
     expect read_file("out/worst.csv") == """
       floor,peak,direction,run,time,force,fx,fy,mz
@@ -90,7 +116,7 @@ test "the example's peaks, runs and dead taps are saved" with scenarios {
 }
 
 test "a log from Windows gives the same" with scenarios {
-  with_example(() => {
+  with_inputs(() => {
     text = "\u{feff}{example_log.replace("\n", "\r\n")}"
     expect reduce_text(text) == CommandResult { stdout: example_summary }
   })
@@ -98,7 +124,7 @@ test "a log from Windows gives the same" with scenarios {
 
 test "none of a short or long sample's values reach the results" with scenarios {
   (rest, count) = each(("400", 3), ("400 400 400", 5))
-  with_example(() => {
+  with_inputs(() => {
     text = example_log.replace("SAMPLE 2 ", "SAMPLE 1.5 400 400\n {rest}\nSAMPLE 2 ")
     notice = "line 9: sample rejected: it has {count} values, not 4\n"
     stdout = "{example_summary}{see_notices}"
@@ -110,7 +136,7 @@ test "none of a short or long sample's values reach the results" with scenarios 
 
 test "a sample that a scanner's warning broke into costs only that sample" with scenarios {
   warning = each("OVERRUN", "[truncated]")
-  with_example(() => {
+  with_inputs(() => {
     result = reduce_text(example_log.replace("SAMPLE 2 ", "SAMPLE 1.5 400 {warning}\nSAMPLE 2 "))
     expect result.stderr == "tap-reducer: line 9: sample rejected: it has 2 values, not 4\n"
     expect result.exit_code == 1 and result.stdout.starts_with(example_summary)
@@ -123,7 +149,7 @@ test "a blank scan costs only itself" with scenarios {
     ("RUN 2", "ZERO 4.5 NaN NaN NaN NaN", "line 15: zero rejected: every value is NaN"),
   )
 
-  with_example(() => {
+  with_inputs(() => {
     result = reduce_text(example_log.replace(next, "{blank}\n{next}"))
     expect_notices(result, [notice])
     expect result.stdout == "{example_summary}{see_notices}"
@@ -156,7 +182,7 @@ test "blank scans change no result, wherever they are and whatever their times" 
   }
 
   expect notices.size == blanks.size
-  with_example(() => {
+  with_inputs(() => {
     expect_notices(reduce_text(text), notices)
     expect run_command("taps log plain").exit_code == 0
     records = ["1/run-1", "1/run-2", "2/run-1", "2/run-2"].map(name => "floor-{name}")
@@ -168,7 +194,7 @@ test "blank scans change no result, wherever they are and whatever their times" 
 
 test "any scan before the SENSORS row has the log refused, even a blank one" with scenarios {
   scan = "{each("SAMPLE", "ZERO")} 0 {each("NaN NaN NaN NaN", "0 0 0 0")}"
-  with_example(() => {
+  with_inputs(() => {
     expect reduce_text("{scan}\n{example_log}")
       == refused("line 1: the log must begin with a SENSORS row")
   })
@@ -176,8 +202,7 @@ test "any scan before the SENSORS row has the log refused, even a blank one" wit
 
 test "a scan with any number is taken in, even a saturated one with no tap" with scenarios {
   scan = "{each("SAMPLE", "ZERO")} 3.5 NaN NaN NaN {each("7", "500", "-500")}"
-  with_example(() => {
-    write_file("taps", example_taps.replace("0.02,4,", "0.02,off,"))
+  with_inputs(example_taps.replace("0.02,4,", "0.02,off,"), () => {
     expect_notices(reduce_text(example_log.replace("ZERO 4", "{scan}\nZERO 4")), [
       "run 1 (direction 0) left out: every tap on face west is dead",
     ])
@@ -185,7 +210,7 @@ test "a scan with any number is taken in, even a saturated one with no tap" with
 }
 
 test "a run with a dead face is left out, and the others are still reduced" with scenarios {
-  with_example(() => {
+  with_inputs(() => {
     result = reduce_text(example_log.replace("SAMPLE 6 -74  86", "SAMPLE 6 -74 NaN"))
     expect result.exit_code == 1
     expect result.stderr
@@ -196,7 +221,7 @@ test "a run with a dead face is left out, and the others are still reduced" with
 }
 
 test "a run whose header lost its start isn't counted as the run before it" with scenarios {
-  with_example(() => {
+  with_inputs(() => {
     expect reduce_text(example_log.replace("RUN 2 DIREC", ""))
       == refused("line 13: this record seems to run into a damaged RUN header")
   })
@@ -211,7 +236,7 @@ test "a log that skips a run number is reduced, with a notice" with scenarios {
     ZERO 12 12 12 12 12
 
     """
-  with_example(() => {
+  with_inputs(() => {
     result = reduce_text(example_log.replace("RUN 2", "# RUN 2") + third_run)
     expect_notices(result, [
       "run 3 follows run 1: if a RUN row was lost, its samples count in run 1",
@@ -225,13 +250,6 @@ test "a log that skips a run number is reduced, with a notice" with scenarios {
       """
   })
 }
-
-const three_taps = """
-  tap,face,floor,x,y,z,facing,area,sensor,changes
-  A,west,1,-1,0,1,180,1,1,
-  B,west,1,-1,0,2,180,1,2,
-  C,west,1,-1,0,3,180,1,3,
-  """
 
 test "the first run may have any number" with scenarios {
   text = """
@@ -248,9 +266,8 @@ test "the first run may have any number" with scenarios {
     ZERO 7 0 0 0
 
     """
-  with_example(() => {
-    write_file("taps", three_taps)
-    result = reduce_text(text)
+  with_inputs(west_taps(3, :upward), text, () => {
+    result = run_command("taps log out")
     expect_notices(result, [])
     expect result.stdout == """
       Worst direction for each floor, in N and N m, at a dynamic pressure of 100 Pa
@@ -261,7 +278,7 @@ test "the first run may have any number" with scenarios {
   })
 }
 
-// A run's rows for `three_taps`, in the seconds that follow `start`. It ends with a zero.
+// A run's rows for three taps, in the seconds that follow `start`. It ends with a zero.
 fn run_rows(number: Int, start: Int, q: Int = 100, sample_count: Int = 3, gust: Int = 30) -> Text {
   var text = "RUN {number} DIRECTION 0 Q {q}\n"
   for at in 1..=sample_count {
@@ -294,9 +311,8 @@ test "each gap in the run numbers gets one notice" (first: Rise, later: NextRuns
     number = next
   }
 
-  with_example(() => {
-    write_file("taps", three_taps)
-    result = reduce_text(text)
+  with_inputs(west_taps(3, :upward), text, () => {
+    result = run_command("taps log out")
     left_out = later.count(run => run.is_short)
     notices = (read_file("out/notices.txt") else "").lines()
     expect notices.filter(notice => not notice.contains("left out")).join("\n") == gaps.join("\n")
@@ -306,7 +322,7 @@ test "each gap in the run numbers gets one notice" (first: Rise, later: NextRuns
 }
 
 test "a gust that saturates a sensor is covered for, with a notice" with scenarios {
-  with_example(() => {
+  with_inputs(() => {
     result = reduce_text(example_log.replace("43  93", "43 500"))
     expect_notices(result, ["run 1 (direction 0): tap W2 saturated, so a peak may be missing"])
     expect result.stdout == """
@@ -331,9 +347,8 @@ test "a sensor that's broken, misses a reading or has no tap gets no notice" wit
     ZERO 4 0 0 0 0
 
     """
-  with_example(() => {
-    write_file("taps", three_taps)
-    result = reduce_text(text)
+  with_inputs(west_taps(3, :upward), text, () => {
+    result = run_command("taps log out")
     expect_notices(result, [])
     expect result.stdout == """
       Worst direction for each floor, in N and N m, at a dynamic pressure of 100 Pa
@@ -366,7 +381,7 @@ test "a tap gets a notice just if it both saturates and reads normally in a run'
   drawn: [DrawnRun; 2],
 ) with scenarios {
   // Tap A always works. B and C change sensors for run 2, and one sensor has no tap in each run.
-  model = three_taps.replace("1,2,", "1,2,2:4").replace("1,3,", "1,3,2:2")
+  model = west_taps(3, :upward).replace("1,2,", "1,2,2:4").replace("1,3,", "1,3,2:2")
   piped = [[("B", 2), ("C", 3)], [("B", 4), ("C", 2)]]
 
   var text = "SENSORS 4 RANGE 500\nZERO 0 0 0 0 0\n", notices = List<Text>()
@@ -386,14 +401,11 @@ test "a tap gets a notice just if it both saturates and reads normally in a run'
     }
   }
 
-  with_example(() => {
-    write_file("taps", model)
-    expect_notices(reduce_text(text), notices)
-  })
+  with_inputs(model, text, () => { expect_notices(run_command("taps log out"), notices) })
 }
 
 test "a log that was cut off in its last zero says what that cost" with scenarios {
-  with_example(() => {
+  with_inputs(() => {
     result = reduce_text(example_log.trim_end())
     expect result.exit_code == 1
     expect result.stderr == """
@@ -406,7 +418,7 @@ test "a log that was cut off in its last zero says what that cost" with scenario
 }
 
 test "when no run is left, each one's reason is still given" with scenarios {
-  with_example(() => {
+  with_inputs(() => {
     result = reduce_text("SENSORS 4 RANGE 9\nRUN 1 DIRECTION 0 Q 1\nRUN 2 DIRECTION 5 Q 1\n")
     expect result.exit_code == 2
     expect result.stderr == """
@@ -419,8 +431,7 @@ test "when no run is left, each one's reason is still given" with scenarios {
 }
 
 test "a tap that's off in two runs is listed for each, and counted once" with scenarios {
-  with_example(() => {
-    write_file("taps", example_taps.replace("0.02,4,", "0.02,4,1:off"))
+  with_inputs(example_taps.replace("0.02,4,", "0.02,4,1:off"), () => {
     expect run_command("taps log out").stdout
       .ends_with("Covered for 1 dead tap: see dead-taps.csv\n")
     expect read_file("out/dead-taps.csv") == """
@@ -434,7 +445,7 @@ test "a tap that's off in two runs is listed for each, and counted once" with sc
 
 test "the results say what each run's Q was, and what it was scaled to" with scenarios {
   (options, scaled_to) = each(("", 100), ("--q 400", 400))
-  with_example(() => {
+  with_inputs(() => {
     result = reduce_text(example_log.replace("90 Q 100", "90 Q 50"), options)
     expect result.stdout.contains("at a dynamic pressure of {scaled_to} Pa\n")
     expect read_file("out/runs.csv") == """
@@ -456,7 +467,7 @@ test "a first run with the fan off doesn't turn the loads to zero" with scenario
     SAMPLE 2 2 2 2 2
     SAMPLE 3 3 3 3 3
     """
-  with_example(() => {
+  with_inputs(() => {
     result = reduce_text("{fan_off}\nZERO 4{from_second_zero}")
     expect_notices(result, ["run 1 (direction 0) left out: every tap on face west is dead"])
     expect result.stdout == """
@@ -487,9 +498,8 @@ test "loads are scaled to the Q of the first run that's reduced" with scenarios 
     ZERO 7 0 0 0
 
     """
-  with_example(() => {
-    write_file("taps", three_taps)
-    result = reduce_text(text)
+  with_inputs(west_taps(3, :upward), text, () => {
+    result = run_command("taps log out")
     expect_notices(result, ["run 1 (direction 0) left out: it has fewer than 3 samples"])
     expect result.stdout == """
       Worst direction for each floor, in N and N m, at a dynamic pressure of 50 Pa
@@ -524,9 +534,8 @@ test "runs that are left out change neither the Q nor the loads" (
   }
 
   options = if chosen is some(q) { "--q {q}" } else { "" }
-  with_example(() => {
-    write_file("taps", three_taps)
-    result = reduce_text(whole, options)
+  with_inputs(west_taps(3, :upward), whole, () => {
+    result = run_command("{options} taps log out")
     expect result.stdout.contains("at a dynamic pressure of {chosen else first_good.q} Pa\n")
 
     _ = run_command("{options} taps - just-good", input: just_good)
@@ -537,27 +546,22 @@ test "runs that are left out change neither the Q nor the loads" (
 }
 
 test "--q scales the loads" with scenarios {
-  with_example(() => {
+  with_inputs(() => {
     expect reduce_text(example_log, "--q 400").stdout.contains("14.310835  -12.800000   6.400000")
   })
 }
 
-const two_taps = """
-  tap,face,floor,x,y,z,facing,area,sensor,changes
-  A,west,1,-1,0,1,180,1,1,
-  B,west,1,-1,0,2,180,1,2,
-  """
-
 // Reduces one run at 100 Pa, in which tap B has these readings, and its zero moves by `jump`.
-fn fault_of_b(readings: [F64], jump: F64 = 0.0, options: Str = "") -> Text {
+fn expect_b_is(fault: Str, readings: [F64], jump: F64 = 0.0, options: Str = "") {
   var text = "SENSORS 2 RANGE 500\nZERO 0 0 0\nRUN 1 DIRECTION 0 Q 100\n"
   for at, reading in readings { text += "SAMPLE {at + 1} {at % 2 * 90} {reading}\n" }
   text += "ZERO {readings.size + 1} 0 {jump}\n"
 
-  write_file("taps", two_taps)
-  expect reduce_text(text, options).exit_code == 0
-  row = read_file("out/dead-taps.csv")?.lines().get(1) else return "working"
-  row.split(',').get(4) else panic("the fifth column is the fault")
+  with_inputs(west_taps(2, :upward), text, () => {
+    expect run_command("{options} taps log out").exit_code == 0
+    row = read_file("out/dead-taps.csv")?.lines().get(1)
+    expect fault == if row is some(dead) { dead.split(',').list()[4] } else { "working" }
+  })
 }
 
 // Readings with this RMS about their best straight line.
@@ -571,7 +575,7 @@ test "a tap is flat below 1% of Q, or below --flat-below" with scenarios {
     ("--flat-below 0.05", 4.99, "flat"),
   )
 
-  with_example(() => { expect fault_of_b(gusts(rms), options: options) == fault })
+  expect_b_is(fault, gusts(rms), options: options)
 }
 
 test "a zero may move by 20% of Q, or by --max-drift" with scenarios {
@@ -582,7 +586,7 @@ test "a zero may move by 20% of Q, or by --max-drift" with scenarios {
     ("--max-drift 0.5", -50.01, "zero_jumped"),
   )
 
-  with_example(() => { expect fault_of_b(gusts(30.0), jump, options) == fault })
+  expect_b_is(fault, gusts(30.0), jump, options)
 }
 
 test "a tap is flat once it's blocked for 500 samples, or for --stretch" with scenarios {
@@ -598,25 +602,24 @@ test "a tap is flat once it's blocked for 500 samples, or for --stretch" with sc
 
   // The tube blocks after four samples.
   readings = gusts(90.0) + List.filled(size - 4, 0.0)
-  with_example(() => { expect fault_of_b(readings, options: options) == fault })
+  expect_b_is(fault, readings, options: options)
 }
 
 test "a tube that blocks in the middle of a run is found" with scenarios {
   wind = List.filled(126, gusts(90.0)).join([])
   readings = wind + List.filled(992, 150.0) + wind
-  with_example(() => { expect fault_of_b(readings) == "flat" })
+  expect_b_is("flat", readings)
 }
 
 test "a tubing change to a sensor that the log lacks is refused" with scenarios {
   changes = each("2:5", "9:5", "2:5 3:4", "2:off 3:5")
-  with_example(() => {
-    write_file("taps", example_taps.replace("0.02,4,", "0.02,4,{changes}"))
+  with_inputs(example_taps.replace("0.02,4,", "0.02,4,{changes}"), () => {
     expect run_command("taps log out") == refused("tap S2 is on sensor 5, but the log has only 4")
   })
 }
 
 test "input that can't be used leaves no results" with scenarios {
-  with_example(() => {
+  with_inputs(() => {
     expect run_command("x log out") == refused("x: no such file or folder")
     expect run_command("taps x out") == refused("x: no such file or folder")
     expect reduce_text("") == refused("the log has no run that could be reduced")
@@ -635,7 +638,7 @@ test "input that can't be used leaves no results" with scenarios {
 }
 
 test "earlier results are never replaced" with scenarios {
-  with_example(() => {
+  with_inputs(() => {
     expect run_command("taps log out").exit_code == 0
     earlier = read_file("out/floor-1/run-1.csv")
     stderr = "tap-reducer: the results weren't saved in out: it already exists\n"
@@ -665,7 +668,7 @@ fn make_team_folder(has_file: Bool) -> unix.Metadata? {
 
 test "a folder at OUT is refused and untouched, however it's spelled" with scenarios {
   (path, has_file) = (each("out", "out/", "./out", "out/.", "/here/out"), each(false, true))
-  with_example(() => {
+  with_inputs(() => {
     before = make_team_folder(has_file)
     result = run_command("taps log {path}")
     expect result.exit_code == 3 and result.stdout == ""
@@ -676,7 +679,7 @@ test "a folder at OUT is refused and untouched, however it's spelled" with scena
 test "a folder that's made at OUT during the command is never replaced" with scenarios {
   last_operation = 200
   operation = each(1..=last_operation)
-  with_example(() => {
+  with_inputs(() => {
     (result, made) = sim.pause_at_file_operation(
       operation,
       1m,
@@ -694,29 +697,17 @@ test "a folder that's made at OUT during the command is never replaced" with sce
 }
 
 test "two commands with one output folder don't mix their results" with scenarios {
-  with_example(() => check_concurrent("taps log out", "--q 9 taps log out", busy: ["busy"]))
+  with_inputs(() => check_concurrent("taps log out", "--q 9 taps log out", busy: ["busy"]))
 }
 
 test "whatever fails, the results are all there or not there" with scenarios {
-  with_example(() => check_all_or_nothing("taps log out"))
+  with_inputs(() => check_all_or_nothing("taps log out"))
 }
-
-const example_walls: Str = embed "../example/taps-with-heights.csv"
-const example_floors: Str = embed "../example/floors.csv"
 
 const on_floors = "taps log out --floors floors"
 
-fn with_floors(table: Str, floors: Str, text: Str, scene: fn()) {
-  scenarios.run(
-    main,
-    autostart: false,
-    files: [("taps", table), ("floors", floors), ("log", text)],
-    scene,
-  )
-}
-
 test "each real floor takes its piece of each wall, even a dead tap's" with scenarios {
-  with_floors(example_walls, example_floors, example_log, () => {
+  with_inputs(example_walls, () => {
     result = run_command(on_floors)
     expect_notices(result, [])
     expect result.stdout == """
@@ -756,7 +747,7 @@ test "each real floor takes its piece of each wall, even a dead tap's" with scen
 
 test "without --floors, the table's heights are ignored" with scenarios {
   table = example_walls.replace("0.2,0.4", each("0.2,0.4", "roof,", "9,1"))
-  with_floors(table, example_floors, example_log, () => {
+  with_inputs(table, () => {
     expect run_command("taps log out") == CommandResult { stdout: example_summary }
     for name in ["base/run-1", "total-peaks", "total-worst", "load-cases"] {
       expect read_file("out/{name}.csv") is none
@@ -800,7 +791,7 @@ fn odd_floors_times(count: Int) -> List<Text> {
 }
 
 test "the results cover exactly the real floors, even one with no wall" with scenarios {
-  with_floors(low_and_high, odd_floors, two_winds, () => {
+  with_inputs(low_and_high, two_winds, odd_floors, () => {
     result = run_command("{on_floors} --q 100")
     expect_notices(result, [])
     expect result.stdout == """
@@ -854,10 +845,10 @@ test "floors and walls that don't fit are refused by name, and nothing is saved"
     ),
   )
 
-  with_floors(
+  with_inputs(
     low_and_high.replace(before, after),
-    odd_floors.replace(before, after),
     two_winds,
+    odd_floors.replace(before, after),
     () => {
       expect run_command(on_floors) == refused(message)
       expect run_command("taps log out --floors x") == refused("x: no such file or folder")
@@ -867,7 +858,7 @@ test "floors and walls that don't fit are refused by name, and nothing is saved"
 }
 
 test "the base's record has the shear, and the overturning about the lowest bottom" with scenarios {
-  with_floors(low_and_high, odd_floors, two_winds, () => {
+  with_inputs(low_and_high, two_winds, odd_floors, () => {
     expect run_command("{on_floors} --q 100").exit_code == 0
 
     // The middles of the two walls are 8 m and 16 m above the bottom of floor -1.
@@ -902,7 +893,7 @@ test "a run whose overturning is too large is left out, and doesn't set the Q" w
     ZERO 8 0
 
     """
-  with_floors(table, "floor,bottom,top\n1,0,1000\n2,1000,2000\n", text, () => {
+  with_inputs(table, text, "floor,bottom,top\n1,0,1000\n2,1000,2000\n", () => {
     result = run_command(on_floors)
     expect_notices(result, [
       "run 1 (direction 0) left out: the total on floor 1 at time 2.000000 is too large to record",
@@ -933,7 +924,7 @@ test "a run whose overturning is too large is left out, and doesn't set the Q" w
 }
 
 test "each floor's totals have twelve peaks in each run, and over all runs" with scenarios {
-  with_floors(low_and_high, odd_floors, two_winds, () => {
+  with_inputs(low_and_high, two_winds, odd_floors, () => {
     expect run_command("{on_floors} --q 100").exit_code == 0
     expect floor_column("total-peaks.csv") == odd_floors_times(2 * 12)
     expect floor_column("total-worst.csv") == odd_floors_times(12)
@@ -986,8 +977,8 @@ test "a rejected sample shifts no load case, and a tie goes to the earlier run" 
     ZERO 8 0
 
     """
-  with_floors(table, "floor,bottom,top\n1,0,3\n2,3,6\n3,6,9\n", "", () => {
-    result = reduce_text(text, "--floors floors")
+  with_inputs(table, text, "floor,bottom,top\n1,0,3\n2,3,6\n3,6,9\n", () => {
+    result = run_command(on_floors)
     expect_notices(result, ["line 5: sample rejected: it has 2 values, not 1"])
     expect result.stdout == """
       Worst direction for each floor, in N and N m, at a dynamic pressure of 100 Pa
@@ -1017,7 +1008,7 @@ test "a rejected sample shifts no load case, and a tie goes to the earlier run" 
 }
 
 test "a load case is one instant on every floor, and not each floor's own peak" with scenarios {
-  with_floors(low_and_high, odd_floors, two_winds, () => {
+  with_inputs(low_and_high, two_winds, odd_floors, () => {
     expect run_command("{on_floors} --q 100").exit_code == 0
     rows = (read_file("out/load-cases.csv") else "").lines()
     expect rows[..5].join("\n") == """
@@ -1045,7 +1036,7 @@ test "a load case is one instant on every floor, and not each floor's own peak" 
 }
 
 test "whatever fails, the real floors' results are all there or not there" with scenarios {
-  with_floors(example_walls, example_floors, example_log, () => check_all_or_nothing(on_floors))
+  with_inputs(example_walls, () => check_all_or_nothing(on_floors))
 }
 
 // B is blocked. A is 2 m from it, C is 3 m away in the corner's suction, and D is 3.5 m away.
@@ -1069,16 +1060,12 @@ const corner_log = """
 
   """
 
-fn with_model(table: Str, text: Str, scene: fn()) {
-  scenarios.run(main, autostart: false, files: [("taps", table), ("log", text)], scene)
-}
-
 const dead_tap_columns = "run,tap,face,sensor,fault,covered_by,area\n"
 
 test "however long the reach is, it adds no neighbor" with scenarios {
   // The last three are too long to square in an Int, or to hold in Meters.
   option = each("", "--reach 3", "--reach 10000", "--reach 9e13", "--reach 1e14", "--reach 1e308")
-  with_model(near_a_corner, corner_log, () => {
+  with_inputs(near_a_corner, corner_log, () => {
     result = run_command("taps log out {option}")
     expect_notices(result, [])
     expect result.stdout == """
@@ -1095,7 +1082,7 @@ test "however long the reach is, it adds no neighbor" with scenarios {
 
 test "a tap that's beyond --reach takes none of a dead tap's area" with scenarios {
   meters = each("2", "2.5", "2.99999")
-  with_model(near_a_corner, corner_log, () => {
+  with_inputs(near_a_corner, corner_log, () => {
     result = run_command("taps log out --reach {meters}")
     expect_notices(result, [])
     expect result.stdout == """
@@ -1120,7 +1107,7 @@ test "the reach applies to every kind of dead tap" with scenarios {
     ),
   )
 
-  with_model(near_a_corner.replace(before, after), corner_log.replace(before, after), () => {
+  with_inputs(near_a_corner.replace(before, after), corner_log.replace(before, after), () => {
     expect_notices(run_command("taps log out --reach 2.5"), [])
     expect read_file("out/dead-taps.csv") == "{dead_tap_columns}1,B,west,{cells},A,10.000000000\n"
   })
@@ -1147,7 +1134,7 @@ test "the reach is rounded like a position, and a tap that's exactly at it is wi
     ZERO 4 0 0 0
 
     """
-  with_model(table, text, () => {
+  with_inputs(table, text, () => {
     at_far = run_command("taps log out --reach 0.299996")
     expect_notices(at_far, [])
     expect at_far.stdout == """
@@ -1195,7 +1182,7 @@ test "the reach applies in every run, and on real floors" with scenarios {
     ZERO 8 0 0 0 0 0
 
     """
-  with_floors(table, "floor,bottom,top\n1,0,2\n2,2,8\n", text, () => {
+  with_inputs(table, text, "floor,bottom,top\n1,0,2\n2,2,8\n", () => {
     result = run_command("{on_floors} --reach 4.2")
     expect_notices(result, [])
     expect result.stdout == """
@@ -1226,7 +1213,7 @@ test "the reach applies in every run, and on real floors" with scenarios {
 test "a reach that isn't a number above 0 is refused by name, and nothing is saved" with scenarios {
   not_above_0 = "--reach: must be above 0, to the nearest 0.01 mm (see --help)"
   no_number = "--reach has to be a number, such as 0.5 or 1e-8 (see --help)"
-  with_model(near_a_corner, corner_log, () => {
+  with_inputs(near_a_corner, corner_log, () => {
     for meters in ["0", "-0", "-2.5", "-1e300", "0.000004", "0.000005", "1e-300"] {
       expect run_command("taps log out --reach {meters}") == refused(not_above_0)
     }
@@ -1242,8 +1229,8 @@ test "a reach that isn't a number above 0 is refused by name, and nothing is sav
 test "a run with a dead tap that nothing reaches is left out, and doesn't set the Q"
     with scenarios {
   // The taps are 1 m apart, and B is only off in run 1.
-  table = three_taps.replace("1,2,", "1,off,2:2")
-  with_model(table, three_sensors + run_rows(1, 0, q: 50) + run_rows(2, 10), () => {
+  table = west_taps(3, :upward).replace("1,2,", "1,off,2:2")
+  with_inputs(table, three_sensors + run_rows(1, 0, q: 50) + run_rows(2, 10), () => {
     result = run_command("taps log out --reach 0.99999")
     expect_notices(result, [
       "run 1 (direction 0) left out: tap B is dead, and no working tap on its face is within reach",
@@ -1257,7 +1244,7 @@ test "a run with a dead tap that nothing reaches is left out, and doesn't set th
 
 test "if the reach leaves no run, nothing is saved" with scenarios {
   meters = each("1.99999", "0.000006")
-  with_model(near_a_corner, corner_log, () => {
+  with_inputs(near_a_corner, corner_log, () => {
     stderr = """
       tap-reducer: run 1 (direction 0) left out: tap B is dead, and no working tap on its face is within reach
       tap-reducer: the log has no run that could be reduced
@@ -1269,14 +1256,14 @@ test "if the reach leaves no run, nothing is saved" with scenarios {
 }
 
 test "the help describes --reach" with scenarios {
-  with_example(() => {
+  with_inputs(() => {
     expect run_command("--help").stdout.contains("--reach METERS     a dead tap's neighbors")
   })
 }
 
 test "a table that has lost a row gets a notice, and the same loads" with scenarios {
   table = example_taps.lines().filter(row => not row.starts_with("S2,")).join("\n")
-  with_model(table, example_log, () => {
+  with_inputs(table, () => {
     result = run_command("taps log out")
     expect_notices(result, ["no tap is ever on sensor 4, which worked: the table may lack a row"])
     expect result.stdout == """
@@ -1288,13 +1275,6 @@ test "a table that has lost a row gets a notice, and the same loads" with scenar
       """
   })
 }
-
-const side_by_side = """
-  tap,face,floor,x,y,z,facing,area,sensor,changes
-  A,west,1,-1,0,1,180,1,1,
-  B,west,1,-1,1,1,180,1,2,
-
-  """
 
 test "sensors with no tap share one notice, though they only work in a later run" with scenarios {
   text = """
@@ -1312,7 +1292,7 @@ test "sensors with no tap share one notice, though they only work in a later run
     ZERO 8 0 0 0 0
 
     """
-  with_model(side_by_side, text, () => {
+  with_inputs(west_taps(2, :sideways), text, () => {
     result = run_command("taps log out")
     expect_notices(result, [
       "no tap is ever on sensors 3, 4, which worked: the table may lack a row",
@@ -1327,7 +1307,7 @@ test "sensors with no tap share one notice, though they only work in a later run
 }
 
 test "a sensor that's dead, or that the table names for another run, needs no tap" with scenarios {
-  table = side_by_side.replace("1,1,\n", "1,1,9:3\n").replace("1,2,\n", "1,2,1:off\n")
+  table = west_taps(2, :sideways).replace("1,1,\n", "1,1,9:3\n").replace("1,2,\n", "1,2,1:off\n")
   text = """
     SENSORS 6 RANGE 500
     ZERO 0 0 0 0 0 0 0
@@ -1338,7 +1318,7 @@ test "a sensor that's dead, or that the table names for another run, needs no ta
     ZERO 4 0 0 0 0 0 40
 
     """
-  with_model(table, text, () => {
+  with_inputs(table, text, () => {
     result = run_command("taps log out")
     expect_notices(result, [])
     expect result.stdout == """
@@ -1390,7 +1370,7 @@ test "just the unnamed sensors that work in a reduced run get the notice, and no
   is_lenient: Bool,
 ) with scenarios {
   // Sensor 1's tap is alone on its face, so a run is left out if it's stuck. Sensor 2 always works.
-  var table = side_by_side.replace("A,west", "A,east")
+  var table = west_taps(2, :sideways).replace("A,west", "A,east")
   for at, other in others { table += row_naming(at + 3, other.mention) }
 
   var text = "SENSORS 6 RANGE 500\nZERO 0 0 0 0 0 0 0\n"
@@ -1419,7 +1399,7 @@ test "just the unnamed sensors that work in a reduced run get the notice, and no
   }
 
   options = if is_lenient { lenient_options } else { "" }
-  with_model(table, text, () => {
+  with_inputs(table, text, () => {
     result = run_command("{options} taps log out")
     told = result.stderr.lines().filter(notice => notice.contains("no tap"))
     if lost.is_empty() {
@@ -1466,7 +1446,7 @@ test "a face that's spelled in two cases is refused, and nothing is saved" with 
     ZERO 4 0 0
 
     """
-  with_model(near_and_far.replace("A,west", "A,West"), text, () => {
+  with_inputs(near_and_far.replace("A,west", "A,West"), text, () => {
     expect run_command("taps log out")
       == refused("tap table: tap B: faces West and west differ only in case")
     expect read_file("out/worst.csv") is none
@@ -1493,7 +1473,7 @@ test "a zero that moves by exactly 20% of Q doesn't kill its tap" with scenarios
         1          0    1  130.000000  130.000000  0.000000  -100.000000
 
     """
-  with_model(side_by_side, text, () => {
+  with_inputs(west_taps(2, :sideways), text, () => {
     expect run_command("taps log out") == CommandResult { stdout }
   })
 }
@@ -1516,7 +1496,7 @@ test "a zero may move by exactly --max-drift, but not by a little more" with sce
     Covered for 1 dead tap: see dead-taps.csv
 
     """
-  with_model("{side_by_side}C,west,1,-1,-1,1,180,1,3,\n", text, () => {
+  with_inputs("{west_taps(2, :sideways)}C,west,1,-1,-1,1,180,1,3,\n", text, () => {
     expect run_command("taps log out --max-drift 0.29") == CommandResult { stdout }
     expect read_file("out/dead-taps.csv")
       == "{dead_tap_columns}1,C,west,3,zero_jumped,A,1.000000000\n"
@@ -1549,7 +1529,7 @@ test "a tap that fluctuates by exactly 1% of Q isn't flat, and one just under is
     floor  direction  run      force         fx        fy          mz
     {summary}
     """
-  with_model(side_by_side, text, () => {
+  with_inputs(west_taps(2, :sideways), text, () => {
     expect run_command("taps log out") == CommandResult { stdout }
   })
 }
