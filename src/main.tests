@@ -1,4 +1,5 @@
-// These tests run the real main on a simulated machine.
+// These tests, and those in scenes/, run the real main on a simulated machine. This file has the
+// example and the helpers that they share, and each file there has the tests of one rule.
 import file_details
 import sim
 import unix
@@ -7,12 +8,12 @@ import server/scenarios {
   write_file,
 }
 
-const example_taps: Str = embed "../example/taps.csv"
-const example_log: Str = embed "../example/tunnel.log"
+pub const example_taps: Str = embed "../example/taps.csv"
+pub const example_log: Str = embed "../example/tunnel.log"
 const example_walls: Str = embed "../example/taps-with-heights.csv"
 const example_floors: Str = embed "../example/floors.csv"
 
-const example_summary = """
+pub const example_summary = """
   Worst direction for each floor, in N and N m, at a dynamic pressure of 100 Pa
   floor  direction  run     force         fx         fy         mz
       1         90    2  3.577709  -3.200000   1.600000   0.080000
@@ -23,7 +24,7 @@ const example_summary = """
 
 // Runs `scene` on a machine with the files taps, log and floors. Any that isn't given is the
 // example's.
-fn with_inputs(
+pub fn with_inputs(
   table: Str = example_taps,
   log: Str = example_log,
   floors: Str = example_floors,
@@ -38,18 +39,18 @@ fn with_inputs(
 }
 
 // Gives the log on standard input.
-fn reduce_text(text: Str, options: Str = "") -> CommandResult {
+pub fn reduce_text(text: Str, options: Str = "") -> CommandResult {
   run_command("{options} taps - out", input: text)
 }
 
 // Which way a line of taps runs along its wall.
-table Line | dy: Int | dz: Int {
-  upward   | 0       | 1
-  sideways | 1       | 0
+pub table Line | dy: Int | dz: Int {
+  upward       | 0       | 1
+  sideways     | 1       | 0
 }
 
 // Taps A, B and C, or the first two, are 1 m apart on floor 1, and are piped to sensors 1, 2 and 3.
-fn west_taps(count: Int, line: Line) -> Text {
+pub fn west_taps(count: Int, line: Line) -> Text {
   var table = "tap,face,floor,x,y,z,facing,area,sensor,changes\n"
   for at, name in ["A", "B", "C"][..count] {
     table += "{name},west,1,-1,{at * line.dy},{1 + at * line.dz},180,1,{at + 1},\n"
@@ -58,14 +59,14 @@ fn west_taps(count: Int, line: Line) -> Text {
   table
 }
 
-fn refused(message: Str) -> CommandResult {
+pub fn refused(message: Str) -> CommandResult {
   CommandResult { exit_code: 2, stderr: "tap-reducer: {message}\n" }
 }
 
-const see_notices = "Some of the log was left out or not fully corrected: see notices.txt\n"
+pub const see_notices = "Some of the log was left out or not fully corrected: see notices.txt\n"
 
 // Checks that just these notices were given, in each of the places where they go.
-fn expect_notices(result: CommandResult, notices: [Text]) {
+pub fn expect_notices(result: CommandResult, notices: [Text]) {
   expect result.stderr == notices.map(notice => "tap-reducer: {notice}\n").join("")
   expect read_file("out/notices.txt") == notices.map(notice => "{notice}\n").join("")
   expect result.stdout.ends_with(see_notices) == not notices.is_empty()
@@ -122,90 +123,11 @@ test "a log from Windows gives the same" with scenarios {
   })
 }
 
-test "none of a short or long sample's values reach the results" with scenarios {
-  (rest, count) = each(("400", 3), ("400 400 400", 5))
-  with_inputs(() => {
-    text = example_log.replace("SAMPLE 2 ", "SAMPLE 1.5 400 400\n {rest}\nSAMPLE 2 ")
-    notice = "line 9: sample rejected: it has {count} values, not 4\n"
-    stdout = "{example_summary}{see_notices}"
-    expect reduce_text(text)
-      == CommandResult { exit_code: 1, stdout, stderr: "tap-reducer: {notice}" }
-    expect read_file("out/notices.txt") == notice
-  })
-}
-
-test "a sample that a scanner's warning broke into costs only that sample" with scenarios {
-  warning = each("OVERRUN", "[truncated]")
-  with_inputs(() => {
-    result = reduce_text(example_log.replace("SAMPLE 2 ", "SAMPLE 1.5 400 {warning}\nSAMPLE 2 "))
-    expect result.stderr == "tap-reducer: line 9: sample rejected: it has 2 values, not 4\n"
-    expect result.exit_code == 1 and result.stdout.starts_with(example_summary)
-  })
-}
-
-test "a blank scan costs only itself" with scenarios {
-  (next, blank, notice) = each(
-    ("ZERO 4", "SAMPLE 3.5 NaN NaN\n NaN NaN", "line 13: sample rejected: every value is NaN"),
-    ("RUN 2", "ZERO 4.5 NaN NaN NaN NaN", "line 15: zero rejected: every value is NaN"),
-  )
-
-  with_inputs(() => {
-    result = reduce_text(example_log.replace(next, "{blank}\n{next}"))
-    expect_notices(result, [notice])
-    expect result.stdout == "{example_summary}{see_notices}"
-  })
-}
-
-// A blank scan may come before any of the example's 10 records that follow SENSORS, or at its end.
-type Place = Int where 0 <= it <= 10
-type Tenths = Int where 0 <= it <= 90
-data Blank { place: Place, is_zero: Bool, time: Tenths, wraps: Bool }
-type Blanks = List<Blank> where it.size <= 5
-
-test "blank scans change no result, wherever they are and whatever their times" (blanks: Blanks)
-    with scenarios {
-  var text = "", notices = List<Text>(), place = 0
-  for row in example_log.lines() + [""] {
-    if row.is_empty() or ["ZERO", "RUN", "SAMPLE"].any(keyword => row.starts_with(keyword)) {
-      for blank in blanks.filter(each => each.place == place) {
-        keyword = if blank.is_zero { "ZERO" } else { "SAMPLE" }
-        line = text.count("\n") + 1
-        notices.push("line {line}: {keyword.lower_ascii()} rejected: every value is NaN")
-        gap = if blank.wraps { "\n" } else { " " }
-        text += "{keyword} {F64(blank.time) / 10.0} NaN nan{gap}NAN NaN\n"
-      }
-
-      place += 1
-    }
-
-    text += "{row}\n"
-  }
-
-  expect notices.size == blanks.size
-  with_inputs(() => {
-    expect_notices(reduce_text(text), notices)
-    expect run_command("taps log plain").exit_code == 0
-    records = ["1/run-1", "1/run-2", "2/run-1", "2/run-2"].map(name => "floor-{name}")
-    for name in records + ["peaks", "worst", "runs", "dead-taps"] {
-      expect read_file("out/{name}.csv") == read_file("plain/{name}.csv")
-    }
-  })
-}
-
 test "any scan before the SENSORS row has the log refused, even a blank one" with scenarios {
   scan = "{each("SAMPLE", "ZERO")} 0 {each("NaN NaN NaN NaN", "0 0 0 0")}"
   with_inputs(() => {
     expect reduce_text("{scan}\n{example_log}")
       == refused("line 1: the log must begin with a SENSORS row")
-  })
-}
-
-test "a scan with any number is taken in, even a saturated one with no tap" with scenarios {
-  scan = "{each("SAMPLE", "ZERO")} 3.5 NaN NaN NaN {each("7", "500", "-500")}"
-  with_inputs(example_taps.replace("0.02,4,", "0.02,off,"), () => {
-    expect_notices(reduce_text(example_log.replace("ZERO 4", "{scan}\nZERO 4")), [
-      "run 1 (direction 0) left out: every tap on face west is dead",
-    ])
   })
 }
 
@@ -220,66 +142,14 @@ test "a run with a dead face is left out, and the others are still reduced" with
   })
 }
 
-test "a run whose header lost its start isn't counted as the run before it" with scenarios {
-  with_inputs(() => {
-    expect reduce_text(example_log.replace("RUN 2 DIREC", ""))
-      == refused("line 13: this record seems to run into a damaged RUN header")
-  })
-}
-
-test "a log that skips a run number is reduced, with a notice" with scenarios {
-  third_run = """
-    RUN 3 DIRECTION 180 Q 100
-    SAMPLE 9 -21 -11 -31 -1
-    SAMPLE 10 -30 -25 -10 -30
-    SAMPLE 11 -9 -4 -39 -9
-    ZERO 12 12 12 12 12
-
-    """
-  with_inputs(() => {
-    result = reduce_text(example_log.replace("RUN 2", "# RUN 2") + third_run)
-    expect_notices(result, [
-      "run 3 follows run 1: if a RUN row was lost, its samples count in run 1",
-    ])
-    expect result.stdout == """
-      Worst direction for each floor, in N and N m, at a dynamic pressure of 100 Pa
-      floor  direction  run     force         fx         fy         mz
-          1          0    1  3.224903  -3.200000  -0.400000  -0.020000
-          2          0    1  3.794733   3.600000  -1.200000  -0.060000
-      {see_notices}
-      """
-  })
-}
-
-test "the first run may have any number" with scenarios {
-  text = """
-    SENSORS 3 RANGE 500
-    ZERO 0 0 0 0
-    RUN 41 DIRECTION 0 Q 100
-    SAMPLE 1 10 20 30
-    SAMPLE 2 40 50 60
-    SAMPLE 3 10 20 30
-    RUN 42 DIRECTION 10 Q 100
-    SAMPLE 4 10 20 30
-    SAMPLE 5 50 60 70
-    SAMPLE 6 10 20 30
-    ZERO 7 0 0 0
-
-    """
-  with_inputs(west_taps(3, :upward), text, () => {
-    result = run_command("taps log out")
-    expect_notices(result, [])
-    expect result.stdout == """
-      Worst direction for each floor, in N and N m, at a dynamic pressure of 100 Pa
-      floor  direction  run       force          fx        fy        mz
-          1         10   42  180.000000  180.000000  0.000000  0.000000
-
-      """
-  })
-}
-
 // A run's rows for three taps, in the seconds that follow `start`. It ends with a zero.
-fn run_rows(number: Int, start: Int, q: Int = 100, sample_count: Int = 3, gust: Int = 30) -> Text {
+pub fn run_rows(
+  number: Int,
+  start: Int,
+  q: Int = 100,
+  sample_count: Int = 3,
+  gust: Int = 30,
+) -> Text {
   var text = "RUN {number} DIRECTION 0 Q {q}\n"
   for at in 1..=sample_count {
     pressure = at % 2 * gust
@@ -289,37 +159,7 @@ fn run_rows(number: Int, start: Int, q: Int = 100, sample_count: Int = 3, gust: 
   text + "ZERO {start + sample_count + 1} 0 0 0\n"
 }
 
-const three_sensors = "SENSORS 3 RANGE 500\nZERO 0 0 0 0\n"
-
-type Rise = Int where 1 <= it <= 3
-
-// How far a run's number is above the one before it, and whether the run is too short to reduce.
-data NextRun { rise: Rise, is_short: Bool }
-type NextRuns = List<NextRun> where it.size <= 5
-
-test "each gap in the run numbers gets one notice" (first: Rise, later: NextRuns) with scenarios {
-  var text = three_sensors + run_rows(first, 0), number = Int(first), gaps = List<Text>()
-  for at, run in later {
-    (earlier, next) = (number, number + run.rise)
-    text += run_rows(next, 10 * (at + 1), sample_count: if run.is_short { 0 } else { 3 })
-    if run.rise > 1 {
-      gaps.push(
-        "run {next} follows run {earlier}: if a RUN row was lost, its samples count in run {earlier}"
-      )
-    }
-
-    number = next
-  }
-
-  with_inputs(west_taps(3, :upward), text, () => {
-    result = run_command("taps log out")
-    left_out = later.count(run => run.is_short)
-    notices = (read_file("out/notices.txt") else "").lines()
-    expect notices.filter(notice => not notice.contains("left out")).join("\n") == gaps.join("\n")
-    expect result.exit_code == if gaps.size + left_out == 0 { 0 } else { 1 }
-    expect read_file("out/runs.csv")?.lines().size == 2 + later.size - left_out
-  })
-}
+pub const three_sensors = "SENSORS 3 RANGE 500\nZERO 0 0 0 0\n"
 
 test "a gust that saturates a sensor is covered for, with a notice" with scenarios {
   with_inputs(() => {
@@ -404,19 +244,6 @@ test "a tap gets a notice just if it both saturates and reads normally in a run'
   with_inputs(model, text, () => { expect_notices(run_command("taps log out"), notices) })
 }
 
-test "a log that was cut off in its last zero says what that cost" with scenarios {
-  with_inputs(() => {
-    result = reduce_text(example_log.trim_end())
-    expect result.exit_code == 1
-    expect result.stderr == """
-      tap-reducer: line 22: zero rejected: the log ends in the middle of a row
-      tap-reducer: run 2 (direction 90) isn't between two zeros, so some of its drift may remain
-
-      """
-    expect read_file("out/notices.txt") == result.stderr.replace("tap-reducer: ", "")
-  })
-}
-
 test "when no run is left, each one's reason is still given" with scenarios {
   with_inputs(() => {
     result = reduce_text("SENSORS 4 RANGE 9\nRUN 1 DIRECTION 0 Q 1\nRUN 2 DIRECTION 5 Q 1\n")
@@ -440,114 +267,6 @@ test "a tap that's off in two runs is listed for each, and counted once" with sc
       2,S2,south,off,off,S1,0.020000000
 
       """
-  })
-}
-
-test "the results say what each run's Q was, and what it was scaled to" with scenarios {
-  (options, scaled_to) = each(("", 100), ("--q 400", 400))
-  with_inputs(() => {
-    result = reduce_text(example_log.replace("90 Q 100", "90 Q 50"), options)
-    expect result.stdout.contains("at a dynamic pressure of {scaled_to} Pa\n")
-    expect read_file("out/runs.csv") == """
-      run,direction,q,scaled_to_q,samples,dead_taps
-      1,0,100,{scaled_to},3,0
-      2,90,50,{scaled_to},3,1
-
-      """
-  })
-}
-
-test "a first run with the fan off doesn't turn the loads to zero" with scenarios {
-  (_, some(from_second_zero)) = example_log.cut_text("ZERO 4") else panic("it's in the example")
-  fan_off = """
-    SENSORS 4 RANGE 500
-    ZERO 0 0 0 0 0
-    RUN 1 DIRECTION 0 Q 0.00001
-    SAMPLE 1 1 1 1 1
-    SAMPLE 2 2 2 2 2
-    SAMPLE 3 3 3 3 3
-    """
-  with_inputs(() => {
-    result = reduce_text("{fan_off}\nZERO 4{from_second_zero}")
-    expect_notices(result, ["run 1 (direction 0) left out: every tap on face west is dead"])
-    expect result.stdout == """
-      Worst direction for each floor, in N and N m, at a dynamic pressure of 100 Pa
-      floor  direction  run     force         fx        fy        mz
-          1         90    2  3.577709  -3.200000  1.600000  0.080000
-          2         90    2  2.236068  -2.000000  1.000000  0.050000
-      Covered for 1 dead tap: see dead-taps.csv
-      {see_notices}
-      """
-  })
-}
-
-test "loads are scaled to the Q of the first run that's reduced" with scenarios {
-  text = """
-    SENSORS 3 RANGE 500
-    ZERO 0 0 0 0
-    RUN 1 DIRECTION 0 Q 20
-    SAMPLE 0.5 1 2 3
-    RUN 2 DIRECTION 0 Q 50
-    SAMPLE 1 10 20 30
-    SAMPLE 2 40 50 60
-    SAMPLE 3 10 20 30
-    RUN 3 DIRECTION 10 Q 100
-    SAMPLE 4 10 20 30
-    SAMPLE 5 100 110 120
-    SAMPLE 6 10 20 30
-    ZERO 7 0 0 0
-
-    """
-  with_inputs(west_taps(3, :upward), text, () => {
-    result = run_command("taps log out")
-    expect_notices(result, ["run 1 (direction 0) left out: it has fewer than 3 samples"])
-    expect result.stdout == """
-      Worst direction for each floor, in N and N m, at a dynamic pressure of 50 Pa
-      floor  direction  run       force          fx        fy        mz
-          1         10    3  165.000000  165.000000  0.000000  0.000000
-      {see_notices}
-      """
-  })
-}
-
-// A good run, or one of the reasons to leave a run out.
-table Fate  | sample_count: Int | gust: Int {
-  good      | 3                 | 30
-  too_short | 2                 | 30
-  dead_face | 3                 | 0
-  too_large | 3                 | 100_000_000_000_000
-}
-
-type WindQ = Int where 20 <= it <= 200
-data FatedRun { fate: Fate, q: WindQ }
-
-test "runs that are left out change neither the Q nor the loads" (
-  drawn: [FatedRun; 4],
-  chosen: WindQ?,
-) with scenarios {
-  first_good = drawn.first_where(run => run.fate is :good) else return
-  var whole = three_sensors.replace("500", "1e15"), just_good = copy whole
-  for at, run in drawn {
-    rows = run_rows(at + 1, 10 * at, run.q, run.fate.sample_count, run.fate.gust)
-    whole += rows
-    if run.fate is :good { just_good += rows }
-  }
-
-  options = if chosen is some(q) { "--q {q}" } else { "" }
-  with_inputs(west_taps(3, :upward), whole, () => {
-    result = run_command("{options} taps log out")
-    expect result.stdout.contains("at a dynamic pressure of {chosen else first_good.q} Pa\n")
-
-    _ = run_command("{options} taps - just-good", input: just_good)
-    for name in ["runs.csv", "peaks.csv", "worst.csv"] {
-      expect read_file("out/{name}") == read_file("just-good/{name}")
-    }
-  })
-}
-
-test "--q scales the loads" with scenarios {
-  with_inputs(() => {
-    expect reduce_text(example_log, "--q 400").stdout.contains("14.310835  -12.800000   6.400000")
   })
 }
 
