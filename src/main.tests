@@ -131,17 +131,6 @@ test "any scan before the SENSORS row has the log refused, even a blank one" wit
   })
 }
 
-test "a run with a dead face is left out, and the others are still reduced" with scenarios {
-  with_inputs(() => {
-    result = reduce_text(example_log.replace("SAMPLE 6 -74  86", "SAMPLE 6 -74 NaN"))
-    expect result.exit_code == 1
-    expect result.stderr
-      == "tap-reducer: run 2 (direction 90) left out: every tap on face south is dead\n"
-    expect read_file("out/floor-1/run-1.csv") is not none
-    expect read_file("out/floor-1/run-2.csv") is none
-  })
-}
-
 // A run's rows for three taps, in the seconds that follow `start`. It ends with a zero.
 pub fn run_rows(
   number: Int,
@@ -161,89 +150,6 @@ pub fn run_rows(
 
 pub const three_sensors = "SENSORS 3 RANGE 500\nZERO 0 0 0 0\n"
 
-test "a gust that saturates a sensor is covered for, with a notice" with scenarios {
-  with_inputs(() => {
-    result = reduce_text(example_log.replace("43  93", "43 500"))
-    expect_notices(result, ["run 1 (direction 0): tap W2 saturated, so a peak may be missing"])
-    expect result.stdout == """
-      Worst direction for each floor, in N and N m, at a dynamic pressure of 100 Pa
-      floor  direction  run     force         fx         fy         mz
-          1         90    2  3.577709  -3.200000   1.600000   0.080000
-          2          0    1  3.026549   3.000000  -0.400000  -0.020000
-      Covered for 2 dead taps: see dead-taps.csv
-      {see_notices}
-      """
-  })
-}
-
-test "a sensor that's broken, misses a reading or has no tap gets no notice" with scenarios {
-  text = """
-    SENSORS 4 RANGE 500
-    ZERO 0 0 0 0 0
-    RUN 1 DIRECTION 0 Q 100
-    SAMPLE 1 -500 20 30 0
-    SAMPLE 2 -500 50 NaN 500
-    SAMPLE 3 -500 20 30 0
-    ZERO 4 0 0 0 0
-
-    """
-  with_inputs(west_taps(3, :upward), text, () => {
-    result = run_command("taps log out")
-    expect_notices(result, [])
-    expect result.stdout == """
-      Worst direction for each floor, in N and N m, at a dynamic pressure of 100 Pa
-      floor  direction  run       force          fx        fy        mz
-          1          0    1  150.000000  150.000000  0.000000  0.000000
-      Covered for 2 dead taps: see dead-taps.csv
-
-      """
-  })
-}
-
-// What a sensor with a range of 500 Pa may write.
-table Reading | text: Str | kind: ReadingKind {
-  calm        | "0"       | :inside
-  nearly_full | "-499.99" | :inside
-  missing     | "NaN"     | :missing
-  top         | "500"     | :saturated
-  bottom      | "-500"    | :saturated
-  far_beyond  | "999999"  | :saturated
-}
-
-type ReadingKind = inside | missing | saturated
-
-// What sensors 2, 3 and 4 read in a run's samples, and in the zero after them.
-data DrawnRun { samples: [[Reading; 3]; 3], zero: [Reading; 3] }
-
-fn values_of(readings: [Reading]) -> Text { readings.map(reading => reading.text).join(" ") }
-
-test "a tap gets a notice just if it both saturates and reads normally in a run's samples" (
-  drawn: [DrawnRun; 2],
-) with scenarios {
-  // Tap A always works. B and C change sensors for run 2, and one sensor has no tap in each run.
-  model = west_taps(3, :upward).replace("1,2,", "1,2,2:4").replace("1,3,", "1,3,2:2")
-  piped = [[("B", 2), ("C", 3)], [("B", 4), ("C", 2)]]
-
-  var text = "SENSORS 4 RANGE 500\nZERO 0 0 0 0 0\n", notices = List<Text>()
-  for at, run in drawn {
-    title = "run {at + 1} (direction {at * 90})"
-    text += "RUN {at + 1} DIRECTION {at * 90} Q 100\n"
-    for i, sample in run.samples {
-      text += "SAMPLE {4 * at + i + 1} {i % 2 * 30} {values_of(sample)}\n"
-    }
-
-    text += "ZERO {4 * at + 4} 0 {values_of(run.zero)}\n"
-    for (tap, sensor) in piped[at] {
-      kinds = run.samples.map(sample => sample[sensor - 2].kind)
-      if kinds.has(:saturated) and kinds.has(:inside) {
-        notices.push("{title}: tap {tap} saturated, so a peak may be missing")
-      }
-    }
-  }
-
-  with_inputs(model, text, () => { expect_notices(run_command("taps log out"), notices) })
-}
-
 test "when no run is left, each one's reason is still given" with scenarios {
   with_inputs(() => {
     result = reduce_text("SENSORS 4 RANGE 9\nRUN 1 DIRECTION 0 Q 1\nRUN 2 DIRECTION 5 Q 1\n")
@@ -255,79 +161,6 @@ test "when no run is left, each one's reason is still given" with scenarios {
 
       """
   })
-}
-
-test "a tap that's off in two runs is listed for each, and counted once" with scenarios {
-  with_inputs(example_taps.replace("0.02,4,", "0.02,4,1:off"), () => {
-    expect run_command("taps log out").stdout
-      .ends_with("Covered for 1 dead tap: see dead-taps.csv\n")
-    expect read_file("out/dead-taps.csv") == """
-      run,tap,face,sensor,fault,covered_by,area
-      1,S2,south,off,off,S1,0.020000000
-      2,S2,south,off,off,S1,0.020000000
-
-      """
-  })
-}
-
-// Reduces one run at 100 Pa, in which tap B has these readings, and its zero moves by `jump`.
-fn expect_b_is(fault: Str, readings: [F64], jump: F64 = 0.0, options: Str = "") {
-  var text = "SENSORS 2 RANGE 500\nZERO 0 0 0\nRUN 1 DIRECTION 0 Q 100\n"
-  for at, reading in readings { text += "SAMPLE {at + 1} {at % 2 * 90} {reading}\n" }
-  text += "ZERO {readings.size + 1} 0 {jump}\n"
-
-  with_inputs(west_taps(2, :upward), text, () => {
-    expect run_command("{options} taps log out").exit_code == 0
-    row = read_file("out/dead-taps.csv")?.lines().get(1)
-    expect fault == if row is some(dead) { dead.split(',').list()[4] } else { "working" }
-  })
-}
-
-// Readings with this RMS about their best straight line.
-fn gusts(rms: F64) -> List<F64> { [rms, -rms, -rms, rms] }
-
-test "a tap is flat below 1% of Q, or below --flat-below" with scenarios {
-  (options, rms, fault) = each(
-    ("", 1.01, "working"),
-    ("", 0.99, "flat"),
-    ("--flat-below 0.05", 5.01, "working"),
-    ("--flat-below 0.05", 4.99, "flat"),
-  )
-
-  expect_b_is(fault, gusts(rms), options: options)
-}
-
-test "a zero may move by 20% of Q, or by --max-drift" with scenarios {
-  (options, jump, fault) = each(
-    ("", 19.99, "working"),
-    ("", 20.01, "zero_jumped"),
-    ("--max-drift 0.5", -49.99, "working"),
-    ("--max-drift 0.5", -50.01, "zero_jumped"),
-  )
-
-  expect_b_is(fault, gusts(30.0), jump, options)
-}
-
-test "a tap is flat once it's blocked for 500 samples, or for --stretch" with scenarios {
-  (options, size, fault) = each(
-    ("", 503, "working"),
-    ("", 504, "flat"),
-    ("", 999, "flat"),
-    ("", 1000, "flat"),
-    ("--stretch 5", 8, "working"),
-    ("--stretch 5", 9, "flat"),
-    ("--stretch 5", 10, "flat"),
-  )
-
-  // The tube blocks after four samples.
-  readings = gusts(90.0) + List.filled(size - 4, 0.0)
-  expect_b_is(fault, readings, options: options)
-}
-
-test "a tube that blocks in the middle of a run is found" with scenarios {
-  wind = List.filled(126, gusts(90.0)).join([])
-  readings = wind + List.filled(992, 150.0) + wind
-  expect_b_is("flat", readings)
 }
 
 test "a tubing change to a sensor that the log lacks is refused" with scenarios {
@@ -423,7 +256,7 @@ test "whatever fails, the results are all there or not there" with scenarios {
   with_inputs(() => check_all_or_nothing("taps log out"))
 }
 
-const on_floors = "taps log out --floors floors"
+pub const on_floors = "taps log out --floors floors"
 
 test "each real floor takes its piece of each wall, even a dead tap's" with scenarios {
   with_inputs(example_walls, () => {
@@ -758,227 +591,7 @@ test "whatever fails, the real floors' results are all there or not there" with 
   with_inputs(example_walls, () => check_all_or_nothing(on_floors))
 }
 
-// B is blocked. A is 2 m from it, C is 3 m away in the corner's suction, and D is 3.5 m away.
-const near_a_corner = """
-  tap,face,floor,x,y,z,facing,area,sensor,changes
-  A,west,1,-10,-2,5,180,10,1,
-  B,west,1,-10,0,5,180,10,2,
-  C,west,1,-10,3,5,180,10,3,
-  D,west,1,-10,-3.5,5,180,10,4,
-
-  """
-
-const corner_log = """
-  SENSORS 4 RANGE 500
-  ZERO 0 0 0 0 0
-  RUN 1 DIRECTION 0 Q 100
-  SAMPLE 1 60 0 -40 50
-  SAMPLE 2 80 0 -120 70
-  SAMPLE 3 50 0 -10 20
-  ZERO 4 0 0 0 0
-
-  """
-
-const dead_tap_columns = "run,tap,face,sensor,fault,covered_by,area\n"
-
-test "however long the reach is, it adds no neighbor" with scenarios {
-  // The last three are too long to square in an Int, or to hold in Meters.
-  option = each("", "--reach 3", "--reach 10000", "--reach 9e13", "--reach 1e14", "--reach 1e308")
-  with_inputs(near_a_corner, corner_log, () => {
-    result = run_command("taps log out {option}")
-    expect_notices(result, [])
-    expect result.stdout == """
-      Worst direction for each floor, in N and N m, at a dynamic pressure of 100 Pa
-      floor  direction  run       force          fx        fy           mz
-          1          0    1  900.000000  900.000000  0.000000  4150.000000
-      Covered for 1 dead tap: see dead-taps.csv
-
-      """
-    expect read_file("out/dead-taps.csv")
-      == "{dead_tap_columns}1,B,west,2,flat,A,6.000000000\n1,B,west,2,flat,C,4.000000000\n"
-  })
-}
-
-test "a tap that's beyond --reach takes none of a dead tap's area" with scenarios {
-  meters = each("2", "2.5", "2.99999")
-  with_inputs(near_a_corner, corner_log, () => {
-    result = run_command("taps log out --reach {meters}")
-    expect_notices(result, [])
-    expect result.stdout == """
-      Worst direction for each floor, in N and N m, at a dynamic pressure of 100 Pa
-      floor  direction  run        force           fx        fy           mz
-          1          0    1  1300.000000  1300.000000  0.000000  4150.000000
-      Covered for 1 dead tap: see dead-taps.csv
-
-      """
-    expect read_file("out/dead-taps.csv") == "{dead_tap_columns}1,B,west,2,flat,A,10.000000000\n"
-  })
-}
-
-test "the reach applies to every kind of dead tap" with scenarios {
-  (before, after, cells) = each(
-    ("10,2,", "10,off,", "off,off"),
-    ("80 0", "80 NaN", "2,out_of_range"),
-    (
-      "0 -120 70\nSAMPLE 3 50 0 -10 20\nZERO 4 0 0",
-      "40 -120 70\nSAMPLE 3 50 0 -10 20\nZERO 4 0 30",
-      "2,zero_jumped",
-    ),
-  )
-
-  with_inputs(near_a_corner.replace(before, after), corner_log.replace(before, after), () => {
-    expect_notices(run_command("taps log out --reach 2.5"), [])
-    expect read_file("out/dead-taps.csv") == "{dead_tap_columns}1,B,west,{cells},A,10.000000000\n"
-  })
-}
-
-test "the reach is rounded like a position, and a tap that's exactly at it is within it"
-    with scenarios {
-  // Far is exactly 0.3 m from Dead.
-  table = """
-    tap,face,floor,x,y,z,facing,area,sensor,changes
-    Dead,south,1,0.1,-0.1,0.1,270,0.011,off,
-    Near,south,1,-0.15,-0.1,0.1,270,0.01,1,
-    Far,south,2,0.2,-0.3,0.3,270,0.01,2,
-    Side,east,1,0.12,-0.08,0.1,0,0.01,3,
-
-    """
-  text = """
-    SENSORS 3 RANGE 500
-    ZERO 0 0 0 0
-    RUN 1 DIRECTION 90 Q 100
-    SAMPLE 1 50 20 -10
-    SAMPLE 2 100 -100 -40
-    SAMPLE 3 30 60 -20
-    ZERO 4 0 0 0
-
-    """
-  with_inputs(table, text, () => {
-    at_far = run_command("taps log out --reach 0.299996")
-    expect_notices(at_far, [])
-    expect at_far.stdout == """
-      Worst direction for each floor, in N and N m, at a dynamic pressure of 100 Pa
-      floor  direction  run     force        fx         fy         mz
-          1         90    1  1.170470  0.400000   1.100000  -0.108000
-          2         90    1  1.000000  0.000000  -1.000000  -0.200000
-      Covered for 1 dead tap: see dead-taps.csv
-
-      """
-
-    stdout = """
-      Worst direction for each floor, in N and N m, at a dynamic pressure of 100 Pa
-      floor  direction  run     force        fx         fy         mz
-          1         90    1  2.137756  0.400000   2.100000  -0.008000
-          2         90    1  1.000000  0.000000  -1.000000  -0.200000
-      Covered for 1 dead tap: see dead-taps.csv
-
-      """
-    expect run_command("taps log short --reach 0.29999") == CommandResult { stdout }
-  })
-}
-
-test "the reach applies in every run, and on real floors" with scenarios {
-  table = """
-    tap,face,floor,x,y,z,facing,area,sensor,changes,bottom,top
-    L,west,1,-5,-3,2,180,14,1,,0,4
-    M,west,1,-5,0,2,180,14,2,2:5,0,4
-    R,west,1,-5,4,2,180,14,3,2:off,0,4
-    Up,west,2,-5,0,6.5,180,40,4,,4,8
-
-    """
-  text = """
-    SENSORS 5 RANGE 500
-    ZERO 0 0 0 0 0 0
-    RUN 1 DIRECTION 0 Q 100
-    SAMPLE 1 70 0 35 10 0
-    SAMPLE 2 100 0 60 90 0
-    SAMPLE 3 40 0 20 30 0
-    ZERO 4 0 0 0 0 0
-    RUN 2 DIRECTION 30 Q 100
-    SAMPLE 5 20 0 0 50 10
-    SAMPLE 6 -30 0 0 150 40
-    SAMPLE 7 10 0 0 20 -20
-    ZERO 8 0 0 0 0 0
-
-    """
-  with_inputs(table, text, "floor,bottom,top\n1,0,2\n2,2,8\n", () => {
-    result = run_command("{on_floors} --reach 4.2")
-    expect_notices(result, [])
-    expect result.stdout == """
-      Worst direction for each floor, in N and N m, at a dynamic pressure of 100 Pa
-      floor  direction  run        force           fx        fy            mz
-          1          0    1  1700.000000  1700.000000  0.000000    420.000000
-          2         30    2  6350.000000  6350.000000  0.000000  -1750.000000
-      Worst direction at the base
-        peak  direction  run         value
-       force          0    1   7000.000000
-      fx_max          0    1   7000.000000
-      fx_min         30    2    380.000000
-      fy_max          0    1      0.000000
-      fy_min          0    1      0.000000
-      mz_max         30    2   1540.000000
-      mz_min         30    2  -3500.000000
-      moment         30    2  37400.000000
-      mx_max          0    1      0.000000
-      mx_min          0    1      0.000000
-      my_max         30    2  37400.000000
-      my_min         30    2   3960.000000
-      Covered for 2 dead taps: see dead-taps.csv
-
-      """
-  })
-}
-
-test "a reach that isn't a number above 0 is refused by name, and nothing is saved" with scenarios {
-  not_above_0 = "--reach: must be above 0, to the nearest 0.01 mm (see --help)"
-  no_number = "--reach has to be a number, such as 0.5 or 1e-8 (see --help)"
-  with_inputs(near_a_corner, corner_log, () => {
-    for meters in ["0", "-0", "-2.5", "-1e300", "0.000004", "0.000005", "1e-300"] {
-      expect run_command("taps log out --reach {meters}") == refused(not_above_0)
-    }
-
-    for meters in ["far", "2.5m", "NaN", "inf", ""] {
-      expect run_command("taps log out --reach={meters}") == refused(no_number)
-    }
-
-    expect read_file("out/notices.txt") is none and read_file("out/floor-1/run-1.csv") is none
-  })
-}
-
-test "a run with a dead tap that nothing reaches is left out, and doesn't set the Q"
-    with scenarios {
-  // The taps are 1 m apart, and B is only off in run 1.
-  table = west_taps(3, :upward).replace("1,2,", "1,off,2:2")
-  with_inputs(table, three_sensors + run_rows(1, 0, q: 50) + run_rows(2, 10), () => {
-    result = run_command("taps log out --reach 0.99999")
-    expect_notices(result, [
-      "run 1 (direction 0) left out: tap B is dead, and no working tap on its face is within reach",
-    ])
-    expect read_file("out/runs.csv")
-      == "run,direction,q,scaled_to_q,samples,dead_taps\n2,0,100,100,3,0\n"
-    expect read_file("out/dead-taps.csv") == dead_tap_columns
-    expect read_file("out/floor-1/run-1.csv") is none
-  })
-}
-
-test "if the reach leaves no run, nothing is saved" with scenarios {
-  meters = each("1.99999", "0.000006")
-  with_inputs(near_a_corner, corner_log, () => {
-    stderr = """
-      tap-reducer: run 1 (direction 0) left out: tap B is dead, and no working tap on its face is within reach
-      tap-reducer: the log has no run that could be reduced
-
-      """
-    expect run_command("taps log out --reach {meters}") == CommandResult { exit_code: 2, stderr }
-    expect read_file("out/notices.txt") is none
-  })
-}
-
-test "the help describes --reach" with scenarios {
-  with_inputs(() => {
-    expect run_command("--help").stdout.contains("--reach METERS     a dead tap's neighbors")
-  })
-}
+pub const dead_tap_columns = "run,tap,face,sensor,fault,covered_by,area\n"
 
 test "a table that has lost a row gets a notice, and the same loads" with scenarios {
   table = example_taps.lines().filter(row => not row.starts_with("S2,")).join("\n")
@@ -1172,83 +785,5 @@ test "a face that's spelled in two cases is refused, and nothing is saved" with 
 
     write_file("taps", near_and_far)
     expect run_command("taps log out").stdout.contains(" 180.000000 ")
-  })
-}
-
-test "a zero that moves by exactly 20% of Q doesn't kill its tap" with scenarios {
-  text = """
-    SENSORS 2 RANGE 500
-    ZERO 0 0 12.2
-    RUN 1 DIRECTION 0 Q 100
-    SAMPLE 1 10 67.2
-    SAMPLE 2 30 122.2
-    SAMPLE 3 20 87.2
-    ZERO 4 0 32.2
-
-    """
-  stdout = """
-    Worst direction for each floor, in N and N m, at a dynamic pressure of 100 Pa
-    floor  direction  run       force          fx        fy           mz
-        1          0    1  130.000000  130.000000  0.000000  -100.000000
-
-    """
-  with_inputs(west_taps(2, :sideways), text, () => {
-    expect run_command("taps log out") == CommandResult { stdout }
-  })
-}
-
-test "a zero may move by exactly --max-drift, but not by a little more" with scenarios {
-  text = """
-    SENSORS 3 RANGE 500
-    ZERO 0 0 0 0
-    RUN 1 DIRECTION 0 Q 100
-    SAMPLE 1 10 57.25 20
-    SAMPLE 2 30 114.5 90
-    SAMPLE 3 20 81.75 40
-    ZERO 4 0 29 29.001
-
-    """
-  stdout = """
-    Worst direction for each floor, in N and N m, at a dynamic pressure of 100 Pa
-    floor  direction  run       force          fx        fy          mz
-        1          0    1  160.000000  160.000000  0.000000  -70.000000
-    Covered for 1 dead tap: see dead-taps.csv
-
-    """
-  with_inputs("{west_taps(2, :sideways)}C,west,1,-1,-1,1,180,1,3,\n", text, () => {
-    expect run_command("taps log out --max-drift 0.29") == CommandResult { stdout }
-    expect read_file("out/dead-taps.csv")
-      == "{dead_tap_columns}1,C,west,3,zero_jumped,A,1.000000000\n"
-  })
-}
-
-test "a tap that fluctuates by exactly 1% of Q isn't flat, and one just under is" with scenarios {
-  (high, low, summary) = each(
-    ("64.1", "62.1", "    1          0    1  92.100000  92.100000  0.000000  -62.100000\n"),
-    (
-      "64.099",
-      "62.101",
-      "    1          0    1  60.000000  60.000000  0.000000  -30.000000\nCovered for 1 dead tap: see dead-taps.csv\n",
-    ),
-  )
-
-  text = """
-    SENSORS 2 RANGE 500
-    ZERO 0 0 0
-    RUN 1 DIRECTION 0 Q 100
-    SAMPLE 1 10 {high}
-    SAMPLE 2 30 {low}
-    SAMPLE 3 20 {low}
-    SAMPLE 4 15 {high}
-    ZERO 5 0 0
-
-    """
-  stdout = """
-    Worst direction for each floor, in N and N m, at a dynamic pressure of 100 Pa
-    floor  direction  run      force         fx        fy          mz
-    {summary}
-    """
-  with_inputs(west_taps(2, :sideways), text, () => {
-    expect run_command("taps log out") == CommandResult { stdout }
   })
 }
