@@ -55,6 +55,19 @@ pub fn west_taps(count: Int, line: Line) -> Text {
   table
 }
 
+// A run for two taps, in which B's RMS about its best straight line is 3 Pa.
+pub const light_gusts = """
+  SENSORS 2 RANGE 500
+  ZERO 0 0 0
+  RUN 1 DIRECTION 0 Q 100
+  SAMPLE 1 10 63
+  SAMPLE 2 40 57
+  SAMPLE 3 20 57
+  SAMPLE 4 30 63
+  ZERO 5 0 0
+
+  """
+
 pub const three_sensors = "SENSORS 3 RANGE 500\nZERO 0 0 0 0\n"
 
 // A run's rows for three taps, in the seconds that follow `start`. It ends with a zero.

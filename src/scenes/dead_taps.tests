@@ -1,6 +1,8 @@
 // Which taps are dead, with the usual limits and with chosen ones.
 import server/scenarios { CommandResult, read_file, run_command }
-import ../main { dead_tap_columns, example_log, example_taps, reduce_text, west_taps, with_inputs }
+import ../main {
+  dead_tap_columns, example_log, example_taps, light_gusts, reduce_text, west_taps, with_inputs,
+}
 
 test "a tap that's off in two runs is listed for each, and counted once" with scenarios {
   with_inputs(example_taps.replace("0.02,4,", "0.02,4,1:off"), () => {
@@ -53,6 +55,19 @@ test "a tap is flat below 1% of Q, or below --flat-below" with scenarios {
   expect_b_is(fault, gusts(rms), options: options)
 }
 
+test "a tap that's flat by --flat-below is covered for" with scenarios {
+  stdout = """
+    Worst direction for each floor, in N and N m, at a dynamic pressure of 100 Pa
+    floor  direction  run      force         fx        fy          mz
+        1          0    1  80.000000  80.000000  0.000000  -40.000000
+    Covered for 1 dead tap: see dead-taps.csv
+
+    """
+  with_inputs(west_taps(2, :sideways), light_gusts, () => {
+    expect run_command("taps log out --flat-below 0.05") == CommandResult { stdout }
+  })
+}
+
 test "a tap that fluctuates by exactly 1% of Q isn't flat, and one just under is" with scenarios {
   (high, low, summary) = each(
     ("64.1", "62.1", "    1          0    1  92.100000  92.100000  0.000000  -62.100000\n"),
@@ -98,6 +113,33 @@ test "a tap is flat once it's blocked for 500 samples, or for --stretch" with sc
   // The tube blocks after four samples.
   readings = gusts(90.0) + List.filled(size - 4, 0.0)
   expect_b_is(fault, readings, options: options)
+}
+
+test "a tap that's blocked for just --stretch samples is covered for in the whole run"
+    with scenarios {
+  text = """
+    SENSORS 2 RANGE 500
+    ZERO 0 0 0
+    RUN 1 DIRECTION 0 Q 100
+    SAMPLE 1 10 20
+    SAMPLE 2 40 70
+    SAMPLE 3 20 30
+    SAMPLE 4 50 90
+    SAMPLE 5 10 90
+    SAMPLE 6 30 90
+    ZERO 7 0 0
+
+    """
+  stdout = """
+    Worst direction for each floor, in N and N m, at a dynamic pressure of 100 Pa
+    floor  direction  run       force          fx        fy          mz
+        1          0    1  100.000000  100.000000  0.000000  -50.000000
+    Covered for 1 dead tap: see dead-taps.csv
+
+    """
+  with_inputs(west_taps(2, :sideways), text, () => {
+    expect run_command("taps log out --stretch 3") == CommandResult { stdout }
+  })
 }
 
 test "a tube that blocks in the middle of a run is found" with scenarios {

@@ -1,8 +1,8 @@
 // With --reach, no dead tap takes pressure from a tap that's beyond it.
 import server/scenarios { CommandResult, read_file, run_command }
 import ../main {
-  dead_tap_columns, expect_notices, on_floors, refused, run_rows, three_sensors, west_taps,
-  with_inputs,
+  dead_tap_columns, expect_notices, on_floors, refused, run_rows, see_notices, three_sensors,
+  west_taps, with_inputs,
 }
 
 // B is blocked. A is 2 m from it, C is 3 m away in the corner's suction, and D is 3.5 m away.
@@ -187,6 +187,36 @@ test "a run with a dead tap that nothing reaches is left out, and doesn't set th
       == "run,direction,q,scaled_to_q,samples,dead_taps\n2,0,100,100,3,0\n"
     expect read_file("out/dead-taps.csv") == dead_tap_columns
     expect read_file("out/floor-1/run-1.csv") is none
+  })
+}
+
+test "the worst direction never comes from a run that the reach leaves out" with scenarios {
+  text = """
+    SENSORS 2 RANGE 500
+    ZERO 0 0 0
+    RUN 1 DIRECTION 0 Q 50
+    SAMPLE 1 10 0
+    SAMPLE 2 90 0
+    SAMPLE 3 20 0
+    ZERO 4 0 0
+    RUN 2 DIRECTION 10 Q 100
+    SAMPLE 5 10 20
+    SAMPLE 6 50 60
+    SAMPLE 7 10 20
+    ZERO 8 0 0
+
+    """
+  with_inputs(west_taps(2, :sideways).replace("1,2,", "1,off,2:2"), text, () => {
+    result = run_command("taps log out --reach 0.5")
+    expect_notices(result, [
+      "run 1 (direction 0) left out: tap B is dead, and no working tap on its face is within reach",
+    ])
+    expect result.stdout == """
+      Worst direction for each floor, in N and N m, at a dynamic pressure of 100 Pa
+      floor  direction  run       force          fx        fy          mz
+          1         10    2  110.000000  110.000000  0.000000  -60.000000
+      {see_notices}
+      """
   })
 }
 

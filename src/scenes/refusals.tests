@@ -1,6 +1,8 @@
 // Input that can't be used is refused with exit code 2, and nothing is saved.
 import server/scenarios { read_file, run_command, write_file }
-import ../main { example_log, example_taps, reduce_text, refused, with_inputs }
+import ../main {
+  example_log, example_taps, light_gusts, on_floors, reduce_text, refused, west_taps, with_inputs,
+}
 
 test "input that can't be used leaves no results" with scenarios {
   with_inputs(() => {
@@ -49,6 +51,13 @@ test "a tubing change to a sensor that the log lacks is refused" with scenarios 
   })
 }
 
+test "two taps on one sensor are refused, even in a run that the log lacks" with scenarios {
+  with_inputs(west_taps(2, :sideways).replace("180,1,1,", "180,1,1,5:2"), light_gusts, () => {
+    expect run_command("taps log out")
+      == refused("tap table: taps A and B are both on sensor 2 in run 5")
+  })
+}
+
 // A is 1 m from B, which is off, and C is 8 m from it.
 const near_and_far = """
   tap,face,floor,x,y,z,facing,area,sensor,changes
@@ -76,5 +85,19 @@ test "a face that's spelled in two cases is refused, and nothing is saved" with 
 
     write_file("taps", near_and_far)
     expect run_command("taps log out").stdout.contains(" 180.000000 ")
+  })
+}
+
+test "a gap in the floors is refused before a tap that's listed twice" with scenarios {
+  table = """
+    tap,face,floor,x,y,z,facing,area,sensor,changes,bottom,top
+    A,west,1,-1,0,1,180,1,1,,0,2
+    A,west,1,-1,1,1,180,1,2,,0,2
+
+    """
+  with_inputs(table, light_gusts, "floor,bottom,top\n1,0,1\n2,1.5,2\n", () => {
+    expect run_command(on_floors) == refused(
+      "floor table: floors 1 and 2 leave a gap: one ends at 1.00000 m, and the next begins at 1.50000 m"
+    )
   })
 }

@@ -6,7 +6,7 @@ import server/scenarios {
   CommandResult, check_all_or_nothing, check_concurrent, main_host, read_file, run_command,
   write_file,
 }
-import ../main { example_summary, example_walls, on_floors, with_inputs }
+import ../main { example_summary, example_walls, light_gusts, on_floors, west_taps, with_inputs }
 
 test "earlier results are never replaced" with scenarios {
   with_inputs(() => {
@@ -15,6 +15,15 @@ test "earlier results are never replaced" with scenarios {
     stderr = "tap-reducer: the results weren't saved in out: it already exists\n"
     expect run_command("--q 9 taps log out") == CommandResult { exit_code: 3, stderr }
     expect read_file("out/floor-1/run-1.csv") == earlier
+  })
+}
+
+test "a folder that holds someone's file is refused, and keeps it" with scenarios {
+  with_inputs(west_taps(2, :sideways), light_gusts, () => {
+    write_file("out/memo.txt", "keep this\n")
+    stderr = "tap-reducer: the results weren't saved in out: it already exists\n"
+    expect run_command("taps log out") == CommandResult { exit_code: 3, stderr }
+    expect read_file("out/memo.txt") == "keep this\n"
   })
 }
 
