@@ -3,7 +3,7 @@ import ./cover { DeadFace, OutOfReach, Reach, Share }
 import ./health { Fault, Limits }
 import ./loads { Floor, Load, Total }
 import ./log { Header }
-import ./peaks { Instant, Measure, Peak, Record }
+import ./peaks { Record }
 import ./layout { Layout, Plan }
 import ./runs { Run }
 import ./scans { Scan }
@@ -321,53 +321,4 @@ pub fn reduce(
     totals: added,
     workings: proof_only(workings),
   }
-}
-
-pub data FloorLoad { floor: Int, load: Load }
-
-// The base at one instant, and every floor's own load then, from the lowest floor up.
-pub data LoadCase { base: Total, loads: List<FloorLoad> }
-
-pub LoadCase is Instant {
-  fn as_total(self) -> Total {
-    claim result == @base
-
-    @base
-  }
-}
-
-// Whether this case is one sample of the run that it names, at the base and on every floor.
-pub spec fn Reduced.has_instant_of(self, peak: Peak<LoadCase>) -> Bool {
-  case = peak.instant
-  identical(peak.header, @header)
-    and case.loads.map(own => own.floor) == @records.map(record => record.floor)
-    and every own in case.loads { own.load.time == case.base.load.time }
-    and @totals is some(added)
-    and any at, total in added.base {
-      total == case.base and every i, own in case.loads { @records[i].instants.get(at) == own.load }
-    }
-}
-
-// Whether there's a case for this measure that no instant at the base is worse than.
-pub spec fn Reduced.base_is_within(self, cases: [Peak<LoadCase>], measure: Measure) -> Bool {
-  added = @totals else return true
-  any case in cases {
-    case.measure == measure
-      and every total in added.base { not peaks.is_worse(measure, total, case.instant.base) }
-  }
-}
-
-// Returns a case for each of the base's peaks in this run, if it has totals.
-pub fn Reduced.load_cases(self) -> List<Peak<LoadCase>> {
-  proved require @is_in_step()
-  claim every case in result { @has_instant_of(case) }
-  claim every measure: Measure { @base_is_within(result, measure) }
-
-  added = @totals else return []
-  Measure.all.map(measure => {
-    at = peaks.find_peak(added.base, measure)
-    own = @records.map(record => FloorLoad { floor: record.floor, load: record.instants[at] })
-    instant = LoadCase { base: added.base[at], loads: own }
-    Peak { header: @header, floor: @records[0].floor, measure, instant }
-  })
 }

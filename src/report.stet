@@ -2,9 +2,9 @@
 import csv
 import unicode
 import ./envelope { Envelope }
+import ./load_cases { LoadCase }
 import ./loads { Load, Total }
 import ./peaks { Instant, Measure, Peak }
-import ./reduce { LoadCase }
 import ./study { Study }
 
 // How an instant is written in a CSV file.
@@ -97,7 +97,7 @@ fn total_files(study: Study) -> List<(Text, Text)> {
   [
     ("total-worst.csv", worst_csv(study.totals)),
     ("total-peaks.csv", each_run_csv(study.totals)),
-    ("load-cases.csv", load_cases_csv(study.worst_cases())),
+    ("load-cases.csv", load_cases_csv(study.load_cases.worst())),
   ]
 }
 
@@ -135,7 +135,7 @@ fn base_table(study: Study) -> Text {
   if study.layout.real is none { return "" }
 
   var rows: List<List<Text>> = [["peak", "direction", "run", "value"]]
-  for case in study.worst_cases() {
+  for case in study.load_cases.worst() {
     value = case.measure.value(case.instant.base)
     rows.push([case.measure.name, "{case.header.direction}", "{case.header.run}", "{value}"])
   }

@@ -3,11 +3,11 @@ import ./cover { Reach }
 import ./envelope { Envelope }
 import ./health { Limits }
 import ./layout { Layout }
+import ./load_cases { LoadCases }
 import ./loads { Load, Total }
 import ./log { Entry, Header, Progress }
 import ./notices { Notice }
-import ./peaks { Measure, Peak }
-import ./reduce { DeadTap, LoadCase, Reduced }
+import ./reduce { DeadTap, Reduced }
 import ./runs { Collector }
 import ./scans { Scanner, Time }
 import ./taps { Tap }
@@ -44,7 +44,7 @@ pub type Study {
   pub readonly runs: List<RunSummary> = [],
   pub readonly loads: Envelope<Load> = Envelope.new(),
   pub readonly totals: Envelope<Total> = Envelope.new(),
-  load_cases: List<Peak<LoadCase>> = [],
+  pub readonly load_cases: LoadCases = LoadCases.new(),
   untapped_sensors: Set<Sensor> = Set(),
   pub readonly notices: List<Notice> = [],
 
@@ -120,13 +120,7 @@ pub type Study {
 
   // So are the peaks of its totals, and its load cases.
   claim identical(@totals.records, @reductions.flat_map(reduced => reduced.total_records()))
-  claim every case in @load_cases {
-    any reduced in @reductions { reduced.has_instant_of(case) }
-  }
-
-  claim every reduced in @reductions {
-    every measure: Measure { reduced.base_is_within(@load_cases, measure) }
-  }
+  claim identical(@load_cases.reductions, @reductions)
 
   claim every reduced in @reductions {
     reduced.records.map(record => record.floor) == @layout.floors() and reduced.is_in_step()
@@ -279,7 +273,7 @@ pub fn Study.reduce_next(edit self, log_has_ended: Bool) -> Reduced? {
 
     @loads.add_all(Envelope.of(reduced.records))
     if reduced.totals is some(totals) { @totals.add_all(totals.envelope) }
-    @load_cases.append(reduced.load_cases())
+    @load_cases.add(reduced)
     @untapped_sensors.extend(reduced.untapped_sensors)
     @reductions = proof_only(@reductions + [reduced])
     return reduced
@@ -311,35 +305,4 @@ pub fn Study.note_lost_taps(edit self) {
 
   unnamed = @untapped_sensors.keys().filter(sensor => not named.has(sensor))
   if not unnamed.is_empty() { @notices.push(:no_tap(unnamed.sorted())) }
-}
-
-// Returns the load case for each of the base's worst peaks in turn.
-pub fn Study.worst_cases(self) -> List<Peak<LoadCase>> {
-  // Each is one instant on every floor, and no instant of any reduced run was worse at the base.
-  claim every case in result {
-    any reduced in @reductions { reduced.has_instant_of(case) }
-  }
-
-  claim every case in result {
-    every reduced in @reductions { reduced.base_is_within([case], case.measure) }
-  }
-
-  // No measure lacks its case.
-  claim every reduced in @reductions {
-    every measure: Measure { reduced.base_is_within(result, measure) }
-  }
-
-  worst = Measure.all.filter_map(measure => peaks.worst_of(@load_cases, measure))
-  prove every case in @load_cases {
-    peaks.worst_of(@load_cases, case.measure) is some(found)
-      and any kept in worst { identical(kept, found) }
-  }
-
-  prove every case in @load_cases {
-    any kept in worst {
-      kept.measure == case.measure and not peaks.is_worse(case.measure, case.instant, kept.instant)
-    }
-  }
-
-  worst
 }
