@@ -12,6 +12,7 @@ import ./loads { Load, Total }
 import ./log { LogError, Parser }
 import ./reduce { Reduced }
 import ./report
+import ./setup { Setup }
 import ./study { NoSuchSensor, Study }
 import ./taps { TableError }
 import ./tubing { Sensor }
@@ -226,7 +227,7 @@ fn main() -> u8 {
     stretch: options.stretch,
   }
 
-  var study = Study.new(model, layout, limits, options.rounded_reach(), options.q)
+  var study = Study.new(Setup.new(model, layout, limits, options.rounded_reach()), options.q)
   save_results(edit study, options) catch failure {
     _ = print_notices(study)
     return match failure {

@@ -7,6 +7,7 @@ import ./peaks { Record }
 import ./layout { Layout, Plan }
 import ./runs { Run }
 import ./scans { Scan }
+import ./setup { Setup }
 import ./taps { Tap }
 import ./totals { Totals }
 import ./tubing { Sensor }
@@ -154,16 +155,9 @@ fn find_untapped(run: Run, piped: [Sensor?], limits: Limits) -> List<Sensor> {
   found
 }
 
-pub spec fn Reduced.comes_from(
-  self,
-  model: [Tap],
-  layout: Layout,
-  run: Run,
-  limits: Limits,
-  reach: Reach?,
-  target_q: F64,
-) -> Bool {
+pub spec fn Reduced.comes_from(self, setup: Setup, run: Run, target_q: F64) -> Bool {
   opaque
+  (model, layout, limits, reach) = (setup.model, setup.layout, setup.limits, setup.reach)
   identical(@header, run.header)
     and @sample_count == run.samples.size
     and @workings.follows_tubes(model, run, limits)
@@ -209,18 +203,10 @@ pub spec fn Reduced.is_in_step(self) -> Bool {
 }
 
 // Loads are scaled to what they'd be at the dynamic pressure `target_q`.
-pub fn reduce(
-  model: [Tap],
-  layout: Layout,
-  take run: Run,
-  limits: Limits,
-  reach: Reach?,
-  target_q: F64,
-) -> Reduced {
-  proved require taps.never_clash(model)
+pub fn reduce(setup: Setup, take run: Run, target_q: F64) -> Reduced {
   claim tubing.wiring never failed
   claim if succeeds {
-    result.records.map(record => record.floor) == layout.floors() and result.is_in_step()
+    result.records.map(record => record.floor) == setup.layout.floors() and result.is_in_step()
   }
 
   claim if succeeds {
@@ -228,10 +214,10 @@ pub fn reduce(
   }
 
   claim if succeeds and scans.are_in_order((old run).zeros) {
-    result.comes_from(model, layout, old run, limits, reach, target_q)
+    result.comes_from(setup, old run, target_q)
   }
 
-  claim if succeeds { result.stays_within(model, reach) }
+  claim if succeeds { result.stays_within(setup.model, setup.reach) }
 
   // A run is only left out for one of these reasons.
   claim if fails {
@@ -248,28 +234,28 @@ pub fn reduce(
 
   if run.zeros.is_empty() { fail LeftOut { reason: "the log has no zero" } }
 
-  sensors = tubing.wiring(model.map(tap => tap.tube), run.header.run) catch _ {
+  sensors = tubing.wiring(setup.model.map(tap => tap.tube), run.header.run) catch _ {
     panic("a table with a clash is refused when it's read")
   }
 
   faults = sensors.map(piped => {
-    if piped is some(sensor) { health.fault_of(run, sensor, limits) } else { Fault.off }
+    if piped is some(sensor) { health.fault_of(run, sensor, setup.limits) } else { Fault.off }
   })
 
-  shares = cover.share_areas(model, faults.map(fault => fault is none), reach) catch e {
+  shares = cover.share_areas(setup.model, faults.map(fault => fault is none), setup.reach) catch e {
     reason = match e {
-      DeadFace(dead) => "every tap on face {model[dead.tap].face} is dead"
+      DeadFace(dead) => "every tap on face {setup.model[dead.tap].face} is dead"
       OutOfReach(dead) =>
-        "tap {model[dead.tap].name} is dead, and no working tap on its face is within reach"
+        "tap {setup.model[dead.tap].name} is dead, and no working tap on its face is within reach"
     }
 
     fail LeftOut { reason }
   }
 
   var saturated_taps = List<Text>()
-  for at, tap in model {
+  for at, tap in setup.model {
     invariant saturated_taps
-      == model[..at].filter(each => saturates_in(run, each)).map(each => each.name)
+      == setup.model[..at].filter(each => saturates_in(run, each)).map(each => each.name)
 
     if faults[at] == :out_of_range
         and sensors[at] is some(sensor)
@@ -278,10 +264,10 @@ pub fn reduce(
     }
   }
 
-  untapped_sensors = find_untapped(run, sensors, limits)
+  untapped_sensors = find_untapped(run, sensors, setup.limits)
   runs.remove_drift(edit run.samples, run.zeros)
   scale = target_q / run.header.q
-  floors = layout.plans.map(plan => Floor.new(plan, model, shares, sensors, scale))
+  floors = setup.layout.plans.map(plan => Floor.new(plan, setup.model, shares, sensors, scale))
   var records = List<Record<Load>>()
   for floor in floors {
     record = floor.record(run.samples) catch e {
@@ -292,7 +278,7 @@ pub fn reduce(
   }
 
   var added: Totals? = none
-  if layout.real is some(real) {
+  if setup.layout.real is some(real) {
     added = totals.add_up(run.header, real.levels, floors, run.samples) catch e {
       fail LeftOut {
         reason: "the total on floor {e.floor} at time {e.time} is too large to record",
@@ -307,9 +293,9 @@ pub fn reduce(
   }
 
   spec workings = Workings { sensors, faults, shares, corrected: run.samples, floors }
-  prove workings.covers_for_faults(model, reach)
-  prove workings.gives(records, model, layout.plans, scale)
-  prove workings.gives_totals(added, model, layout, scale)
+  prove workings.covers_for_faults(setup.model, setup.reach)
+  prove workings.gives(records, setup.model, setup.layout.plans, scale)
+  prove workings.gives_totals(added, setup.model, setup.layout, scale)
   prove workings.is_told_by(dead_taps)
   Reduced {
     header: run.header,

@@ -21,7 +21,7 @@ fn run_of(number: Int, first: [F64], second: [F64], q: F64 = 100.0) -> Run {
 
 fn reduced(run: Run, table: Str = wall, reach: Reach? = none) -> Reduced {
   model = taps.read_table(table)
-  reduce(model, Layout.of_table(model), run, limits, reach, 100.0)
+  reduce(Setup(model, Layout.of_table(model), limits, reach), run, 100.0)
 }
 
 fn forces(run: Run) -> Text {

@@ -71,10 +71,10 @@ fn dead_taps_csv(study: Study) -> Text {
   out.write_row(["run", "tap", "face", "sensor", "fault", "covered_by", "area"])
   for run in study.runs {
     for dead in run.dead_taps {
-      tap = study.model[dead.tap]
+      tap = study.setup.model[dead.tap]
       sensor = if dead.sensor is some(number) { "{number}" } else { "off" }
       for share in dead.shares {
-        neighbor = study.model[share.source].name
+        neighbor = study.setup.model[share.source].name
         out.write_row([
           "{run.header.run}",
           tap.name,
@@ -92,7 +92,7 @@ fn dead_taps_csv(study: Study) -> Text {
 }
 
 fn total_files(study: Study) -> List<(Text, Text)> {
-  if study.layout.real is none { return [] }
+  if study.setup.layout.real is none { return [] }
 
   [
     ("total-worst.csv", worst_csv(study.totals)),
@@ -132,7 +132,7 @@ fn footnotes(study: Study) -> Text {
 }
 
 fn base_table(study: Study) -> Text {
-  if study.layout.real is none { return "" }
+  if study.setup.layout.real is none { return "" }
 
   var rows: List<List<Text>> = [["peak", "direction", "run", "value"]]
   for case in study.load_cases.worst() {

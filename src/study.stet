@@ -1,8 +1,5 @@
 // Follows a whole log: reduces each run as it finishes, and keeps what the summaries need.
-import ./cover { Reach }
 import ./envelope { Envelope }
-import ./health { Limits }
-import ./layout { Layout }
 import ./load_cases { LoadCases }
 import ./loads { Load, Total }
 import ./log { Entry, Header, Progress }
@@ -10,6 +7,7 @@ import ./notices { Notice }
 import ./reduce { DeadTap, Reduced }
 import ./runs { Collector }
 import ./scans { Scanner, Time }
+import ./setup { Setup }
 import ./taps { Tap }
 import ./tubing { RunNumber, Sensor }
 
@@ -31,10 +29,7 @@ pub spec fn Intake.after(self, entry: Entry) -> Intake {
 }
 
 pub type Study {
-  pub readonly model: List<Tap>,
-  pub readonly layout: Layout,
-  limits: Limits,
-  pub readonly reach: Reach?,
+  pub readonly setup: Setup,
 
   // The dynamic pressure that all loads are scaled to. If none was chosen, it's that of the first
   // run that's reduced.
@@ -123,15 +118,12 @@ pub type Study {
   claim identical(@load_cases.reductions, @reductions)
 
   claim every reduced in @reductions {
-    reduced.records.map(record => record.floor) == @layout.floors() and reduced.is_in_step()
+    reduced.records.map(record => record.floor) == @setup.layout.floors() and reduced.is_in_step()
   }
 
-  // The reach holds in every run.
-  claim every method { @reach == old @reach }
-  claim every reduced in @reductions { reduced.stays_within(@model, @reach) }
-
-  claim taps.never_clash(@model)
-  claim @layout.is_for(@model)
+  // The one setup, and so the reach, holds in every run.
+  claim every method { identical(@setup, old @setup) }
+  claim every reduced in @reductions { reduced.stays_within(@setup.model, @setup.reach) }
 
   // Whatever scan the parser may give next is later than all that the collector holds.
   claim every time: Time {
@@ -139,24 +131,19 @@ pub type Study {
   }
 
   // Every sensor that a tap is ever piped to is in the log.
-  claim if @progress.scanner is some(scanner) { has_sensors_for(@model, scanner) }
+  claim if @progress.scanner is some(scanner) { has_sensors_for(@setup.model, scanner) }
 
 pub spec fn Study.is_new(self) -> Bool {
   identical(@progress, Progress {})
     and @intake == Intake { runs: [], sample_count: 0, rejections: [] }
 }
 
-pub fn Study.new(
-  take model: List<Tap>,
-  take layout: Layout,
-  limits: Limits,
-  reach: Reach?,
-  target_q: F64?,
-) -> Study {
-  proved require taps.never_clash(model) and layout.is_for(model)
-  claim result.is_new() and identical(result.target_q, target_q) and result.reach == reach
+pub fn Study.new(take setup: Setup, target_q: F64?) -> Study {
+  claim result.is_new()
+    and identical(result.target_q, target_q)
+    and identical(result.setup, old setup)
 
-  Study { model, layout, limits, reach, target_q, collector: Collector.new() }
+  Study { setup, target_q, collector: Collector.new() }
 }
 
 spec fn has_sensors_for(model: [Tap], scanner: Scanner) -> Bool {
@@ -204,7 +191,7 @@ pub fn Study.add(edit self, take entry: Entry) {
   spec progress = @progress.after(entry)
   spec intake = @intake.after(entry)
   match take entry {
-    :scanner(scanner) => check_sensors(@model, scanner)
+    :scanner(scanner) => check_sensors(@setup.model, scanner)
     :header(header) => {
       if @last_run is some(earlier) and header.run - earlier > 1 {
         @notices.push(:skipped_runs(earlier, header.run))
@@ -246,7 +233,7 @@ pub fn Study.reduce_next(edit self, log_has_ended: Bool) -> Reduced? {
         identical(run.header, held.header) and identical(run.samples, held.samples)
       }
       and @target_q is some(q)
-      and reduced.comes_from(@model, @layout, run, @limits, @reach, q)
+      and reduced.comes_from(@setup, run, q)
       and (run.is_between_zeros()
         or identical(@notices.last(), some(:not_between_zeros(run.header))))
   }
@@ -256,7 +243,7 @@ pub fn Study.reduce_next(edit self, log_has_ended: Bool) -> Reduced? {
     header = run.header
     is_between_zeros = run.is_between_zeros()
     target_q = @target_q else header.q
-    reduced = reduce.reduce(@model, @layout, run, @limits, @reach, target_q) catch left_out {
+    reduced = reduce.reduce(@setup, run, target_q) catch left_out {
       @notices.push(:left_out(header, left_out.reason))
       continue
     }
@@ -282,9 +269,11 @@ pub fn Study.reduce_next(edit self, log_has_ended: Bool) -> Reduced? {
 
 // Whether this sensor worked in a reduced run, though the table never names it.
 pub spec fn Study.lacks_tap_for(self, sensor: Sensor) -> Bool {
-  any reduced in @reductions { reduced.untapped_sensors.has(sensor) } and every tap in @model {
-    tap.tube.first_sensor != sensor and every change in tap.tube.changes { change.sensor != sensor }
-  }
+  any reduced in @reductions { reduced.untapped_sensors.has(sensor) }
+    and every tap in @setup.model {
+      tap.tube.first_sensor != sensor
+        and every change in tap.tube.changes { change.sensor != sensor }
+    }
 }
 
 // Gives the one notice about rows that the table may have lost. It's for when the log has ended.
@@ -296,9 +285,9 @@ pub fn Study.note_lost_taps(edit self) {
     identical(@notices, old @notices) and every sensor: Sensor { not @lacks_tap_for(sensor) }
   }
 
-  named = Set.of(@model.flat_map(tap => tap.tube.sensors()))
+  named = Set.of(@setup.model.flat_map(tap => tap.tube.sensors()))
   prove every piped in named {
-    any tap in @model {
+    any tap in @setup.model {
       tap.tube.first_sensor == piped or any change in tap.tube.changes { change.sensor == piped }
     }
   }
