@@ -160,7 +160,7 @@ fn save_results(edit study: Study, options: Options) {
 
   file_trees.save_tree_with(options.out.path(), tree, (edit folder) => {
     reduce_log(edit study, edit input, edit folder)
-    study.note_lost_taps()
+    study.note_unnamed_sensors()
     for (name, text) in report.summary_files(study) { folder.add_file(name, add => add(text)) }
   })
 }
@@ -201,7 +201,7 @@ fn main() -> u8 {
   // It also means that the table names every sensor that worked in a reduced run.
   claim if result == 0 {
     cli.read<Options> failed _ or any save_results(study, _) returned _ {
-      every sensor: Sensor { not study.lacks_tap_for(sensor) }
+      every sensor: Sensor { not study.has_unnamed_sensor(sensor) }
     }
   }
 

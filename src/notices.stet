@@ -9,7 +9,7 @@ pub type Notice =
   | not_between_zeros(Header)
   | skipped_runs(earlier: RunNumber, later: RunNumber)
   | saturated(Header, tap: Text)
-  | no_tap(List<Sensor>)
+  | unnamed_sensors(List<Sensor>)
 
 fn title(header: Header) -> Text { "run {header.run} (direction {header.direction})" }
 
@@ -22,7 +22,7 @@ pub fn Notice.message(self) -> Text {
     :skipped_runs(earlier, later) =>
       "run {later} follows run {earlier}: if a RUN row was lost, its samples count in run {earlier}"
     :saturated(header, tap) => "{title(header)}: tap {tap} saturated, so a peak may be missing"
-    :no_tap(sensors) => {
+    :unnamed_sensors(sensors) => {
       noun = if sensors.size == 1 { "sensor" } else { "sensors" }
       numbers = sensors.map(sensor => "{sensor}").join(", ")
       "no tap is ever on {noun} {numbers}, which worked: the table may lack a row"

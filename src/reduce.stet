@@ -32,8 +32,8 @@ pub data Reduced {
   // The names of the dead taps that may have lost a peak by saturating, in the table's order.
   saturated_taps: List<Text>,
 
-  // The sensors that worked, though no tap was piped to them in this run.
-  untapped_sensors: List<Sensor>,
+  // The sensors that worked in this run, though the table never names them.
+  unnamed_sensors: List<Sensor>,
 
   // From the lowest floor up. Every record has a load for each sample.
   records: List<Record<Load>>,
@@ -130,24 +130,23 @@ spec fn saturates_in(run: Run, tap: Tap) -> Bool {
     and health.saturates_at_times(run.samples, sensor)
 }
 
-// The list has just the run's sensors that would count as working, and aren't among `piped`.
-spec fn are_untapped(found: [Sensor], run: Run, piped: [Sensor?], limits: Limits) -> Bool {
+// The list has just the run's sensors that would count as working, and that the table never names.
+spec fn are_unnamed_sensors(found: [Sensor], setup: Setup, run: Run) -> Bool {
   run.samples.size >= health.fewest_samples and every sensor: Sensor {
     found.has(sensor)
       == (sensor <= run.samples[0].pressures.size
-        and not piped.has(sensor)
-        and health.fault_of(run, sensor, limits) is none)
+        and not taps.is_named(sensor, setup.model)
+        and health.fault_of(run, sensor, setup.limits) is none)
   }
 }
 
-fn find_untapped(run: Run, piped: [Sensor?], limits: Limits) -> List<Sensor> {
+fn find_unnamed_sensors(setup: Setup, run: Run) -> List<Sensor> {
   require run.samples.size >= health.fewest_samples
-  claim are_untapped(result, run, piped, limits)
+  claim are_unnamed_sensors(result, setup, run)
 
-  tapped = Set.of(piped)
   var found = List<Sensor>()
   for sensor in 1..=run.samples[0].pressures.size {
-    if not tapped.has(sensor) and health.fault_of(run, sensor, limits) is none {
+    if not setup.names(sensor) and health.fault_of(run, sensor, setup.limits) is none {
       found.push(sensor)
     }
   }
@@ -167,7 +166,7 @@ pub spec fn Reduced.comes_from(self, setup: Setup, run: Run, target_q: F64) -> B
     and @workings.gives_totals(@totals, model, layout, target_q / run.header.q)
     and @workings.is_told_by(@dead_taps)
     and @saturated_taps == model.filter(tap => saturates_in(run, tap)).map(tap => tap.name)
-    and are_untapped(@untapped_sensors, run, @workings.sensors, limits)
+    and are_unnamed_sensors(@unnamed_sensors, setup, run)
 }
 
 // No wall's load takes pressure from a tap that's beyond the reach of its own.
@@ -219,6 +218,10 @@ pub fn reduce(setup: Setup, take run: Run, target_q: F64) -> Reduced {
 
   claim if succeeds { result.stays_within(setup.model, setup.reach) }
 
+  claim if succeeds {
+    every sensor in result.unnamed_sensors { not taps.is_named(sensor, setup.model) }
+  }
+
   // A run is only left out for one of these reasons.
   claim if fails {
     (old run).samples.size < health.fewest_samples
@@ -264,7 +267,7 @@ pub fn reduce(setup: Setup, take run: Run, target_q: F64) -> Reduced {
     }
   }
 
-  untapped_sensors = find_untapped(run, sensors, setup.limits)
+  unnamed_sensors = find_unnamed_sensors(setup, run)
   runs.remove_drift(edit run.samples, run.zeros)
   scale = target_q / run.header.q
   floors = setup.layout.plans.map(plan => Floor.new(plan, setup.model, shares, sensors, scale))
@@ -302,7 +305,7 @@ pub fn reduce(setup: Setup, take run: Run, target_q: F64) -> Reduced {
     sample_count: run.samples.size,
     dead_taps,
     saturated_taps,
-    untapped_sensors,
+    unnamed_sensors,
     records,
     totals: added,
     workings: proof_only(workings),

@@ -40,7 +40,7 @@ pub type Study {
   pub readonly loads: Envelope<Load> = Envelope.new(),
   pub readonly totals: Envelope<Total> = Envelope.new(),
   pub readonly load_cases: LoadCases = LoadCases.new(),
-  untapped_sensors: Set<Sensor> = Set(),
+  unnamed_sensors: Set<Sensor> = Set(),
   pub readonly notices: List<Notice> = [],
 
   // How far the entries that were added have got.
@@ -83,10 +83,14 @@ pub type Study {
     }
   }
 
-  // Just the sensors that worked without a tap in some reduced run are remembered.
+  // Just the unnamed sensors that worked in some reduced run are remembered.
   claim every sensor: Sensor {
-    @untapped_sensors.has(sensor)
-      == any reduced in @reductions { reduced.untapped_sensors.has(sensor) }
+    @unnamed_sensors.has(sensor)
+      == any reduced in @reductions { reduced.unnamed_sensors.has(sensor) }
+  }
+
+  claim every reduced in @reductions {
+    every sensor in reduced.unnamed_sensors { not taps.is_named(sensor, @setup.model) }
   }
 
   // A notice is never withdrawn.
@@ -261,37 +265,27 @@ pub fn Study.reduce_next(edit self, log_has_ended: Bool) -> Reduced? {
     @loads.add_all(Envelope.of(reduced.records))
     if reduced.totals is some(totals) { @totals.add_all(totals.envelope) }
     @load_cases.add(reduced)
-    @untapped_sensors.extend(reduced.untapped_sensors)
+    @unnamed_sensors.extend(reduced.unnamed_sensors)
     @reductions = proof_only(@reductions + [reduced])
     return reduced
   }
 }
 
 // Whether this sensor worked in a reduced run, though the table never names it.
-pub spec fn Study.lacks_tap_for(self, sensor: Sensor) -> Bool {
-  any reduced in @reductions { reduced.untapped_sensors.has(sensor) }
-    and every tap in @setup.model {
-      tap.tube.first_sensor != sensor
-        and every change in tap.tube.changes { change.sensor != sensor }
-    }
+pub spec fn Study.has_unnamed_sensor(self, sensor: Sensor) -> Bool {
+  any reduced in @reductions { reduced.unnamed_sensors.has(sensor) }
 }
 
 // Gives the one notice about rows that the table may have lost. It's for when the log has ended.
-pub fn Study.note_lost_taps(edit self) {
+pub fn Study.note_unnamed_sensors(edit self) {
   claim identical(self, Study { ..old self, notices: @notices })
-  claim if @notices.size > old @notices.size and @notices.last() is some(:no_tap(told)) {
-    not told.is_empty() and every sensor: Sensor { told.has(sensor) == @lacks_tap_for(sensor) }
+  claim if @notices.size > old @notices.size and @notices.last() is some(:unnamed_sensors(told)) {
+    not told.is_empty() and every sensor: Sensor { told.has(sensor) == @has_unnamed_sensor(sensor) }
   } else {
-    identical(@notices, old @notices) and every sensor: Sensor { not @lacks_tap_for(sensor) }
+    identical(@notices, old @notices) and every sensor: Sensor { not @has_unnamed_sensor(sensor) }
   }
 
-  named = Set.of(@setup.model.flat_map(tap => tap.tube.sensors()))
-  prove every piped in named {
-    any tap in @setup.model {
-      tap.tube.first_sensor == piped or any change in tap.tube.changes { change.sensor == piped }
-    }
+  if not @unnamed_sensors.is_empty() {
+    @notices.push(:unnamed_sensors(@unnamed_sensors.keys().sorted()))
   }
-
-  unnamed = @untapped_sensors.keys().filter(sensor => not named.has(sensor))
-  if not unnamed.is_empty() { @notices.push(:no_tap(unnamed.sorted())) }
 }

@@ -1,6 +1,6 @@
 // The model's taps: where each one is, and how much of the wall it stands for.
 import csv
-import ./tubing { Tube }
+import ./tubing { Sensor, Tube }
 
 // Square meters. Areas are exact, so that sharing one out can't change a face's total.
 pub type SquareMeters = Decimal(9)
@@ -60,6 +60,14 @@ fn Row.to_tap(self) -> Tap {
 }
 
 pub spec fn never_clash(taps: [Tap]) -> Bool { tubing.never_clash(taps.map(tap => tap.tube)) }
+
+// Whether the table has this sensor in a `sensor` or `changes` cell, even for a run that never
+// comes.
+pub spec fn is_named(sensor: Sensor, taps: [Tap]) -> Bool {
+  any tap in taps {
+    tap.tube.first_sensor == sensor or any change in tap.tube.changes { change.sensor == sensor }
+  }
+}
 
 // No wall is split into two faces just by the case of the letters A to Z.
 spec fn spells_faces_alike(taps: [Tap]) -> Bool {
