@@ -1,28 +1,20 @@
 // Takes one run from raw scans to floor loads.
-import ./cover { DeadFace, OutOfReach, Reach, Share }
-import ./health { Fault, Limits }
-import ./loads { Floor, Load, Total }
+import ./cover { DeadFace, OutOfReach, Reach }
+import ./health
+import ./layout { Layout, Plan }
+import ./loads { Floor, Load, TooLarge, Total }
 import ./log { Header }
 import ./peaks { Record }
-import ./layout { Layout, Plan }
 import ./runs { Run }
 import ./scans { Scan }
 import ./setup { Setup }
+import ./survey { DeadTap, Survey }
 import ./taps { Tap }
 import ./totals { Totals }
 import ./tubing { Sensor }
 
-// `tap` is a position in the table.
-pub data DeadTap { tap: Size, sensor: Sensor?, fault: Fault, shares: List<Share> }
-
-// What a run's loads were worked out from. The first three have an item for each tap.
-pub data Workings {
-  sensors: List<Sensor?>,
-  faults: List<Fault?>,
-  shares: List<List<Share>>,
-  corrected: List<Scan>,
-  floors: List<Floor>,
-}
+// What a run's loads were worked out from.
+pub data Workings { survey: Survey, corrected: List<Scan>, floors: List<Floor> }
 
 pub data Reduced {
   header: Header,
@@ -46,30 +38,6 @@ pub data Reduced {
 // The run can't give loads that could be trusted.
 pub data LeftOut { reason: Text }
 
-// Each tap is read from the sensor that it was piped to in this run, and judged by that sensor.
-spec fn Workings.follows_tubes(self, model: [Tap], run: Run, limits: Limits) -> Bool {
-  @sensors.size == model.size and @faults.size == model.size and every at, tap in model {
-    @sensors[at] == tap.tube.sensor_in(run.header.run)
-      and if @sensors[at] is some(sensor) {
-        run.samples.size >= health.fewest_samples
-          and @faults[at] == health.fault_of(run, sensor, limits)
-      } else {
-        @faults[at] == :off
-      }
-  }
-}
-
-// The areas that are shared out are those of just the taps that were found dead.
-spec fn Workings.covers_for_faults(self, model: [Tap], reach: Reach?) -> Bool {
-  working = @faults.map(fault => fault is none)
-  working.size == model.size
-    and @shares.size == model.size
-    and every tap in 0..model.size {
-      cover.is_shared_out(model, working, reach, tap, @shares[tap])
-    }
-    and every face: Text { cover.keeps_area(model, working, face, @shares) }
-}
-
 spec fn Workings.has_no_drift(self, run: Run) -> Bool {
   @corrected.size == run.samples.size
     and every at, raw in run.samples { runs.is_corrected(@corrected[at], raw, run.zeros) }
@@ -89,8 +57,8 @@ spec fn Workings.gives(
         record.instants,
         plans[at],
         model,
-        @shares,
-        @sensors,
+        @survey.shares,
+        @survey.sensors,
         scale,
         @corrected,
       )
@@ -110,48 +78,8 @@ spec fn Workings.gives_totals(
     and found.come_from(real.levels, @floors, @corrected)
     and @floors.size == layout.plans.size
     and every at, plan in layout.plans {
-      @floors[at].follows(plan, model, @shares, @sensors, scale)
+      @floors[at].follows(plan, model, @survey.shares, @survey.sensors, scale)
     }
-}
-
-// Just the dead taps are reported, each with the shares that were really used.
-spec fn Workings.is_told_by(self, dead_taps: [DeadTap]) -> Bool {
-  dead_taps.map(dead => Int(dead.tap))
-      == range_list(0, @faults.size).filter(tap => @faults[tap] is not none)
-    and every dead in dead_taps {
-      @faults.get(dead.tap) == some(some(dead.fault))
-        and @sensors.get(dead.tap) == some(dead.sensor)
-        and @shares.get(dead.tap) == dead.shares
-    }
-}
-
-spec fn saturates_in(run: Run, tap: Tap) -> Bool {
-  tap.tube.sensor_in(run.header.run) is some(sensor)
-    and health.saturates_at_times(run.samples, sensor)
-}
-
-// The list has just the run's sensors that would count as working, and that the table never names.
-spec fn are_unnamed_sensors(found: [Sensor], setup: Setup, run: Run) -> Bool {
-  run.samples.size >= health.fewest_samples and every sensor: Sensor {
-    found.has(sensor)
-      == (sensor <= run.samples[0].pressures.size
-        and not taps.is_named(sensor, setup.model)
-        and health.fault_of(run, sensor, setup.limits) is none)
-  }
-}
-
-fn find_unnamed_sensors(setup: Setup, run: Run) -> List<Sensor> {
-  require run.samples.size >= health.fewest_samples
-  claim are_unnamed_sensors(result, setup, run)
-
-  var found = List<Sensor>()
-  for sensor in 1..=run.samples[0].pressures.size {
-    if not setup.names(sensor) and health.fault_of(run, sensor, setup.limits) is none {
-      found.push(sensor)
-    }
-  }
-
-  found
 }
 
 pub spec fn Reduced.comes_from(self, setup: Setup, run: Run, target_q: F64) -> Bool {
@@ -159,21 +87,21 @@ pub spec fn Reduced.comes_from(self, setup: Setup, run: Run, target_q: F64) -> B
   (model, layout, limits, reach) = (setup.model, setup.layout, setup.limits, setup.reach)
   identical(@header, run.header)
     and @sample_count == run.samples.size
-    and @workings.follows_tubes(model, run, limits)
-    and @workings.covers_for_faults(model, reach)
+    and @workings.survey.follows_tubes(model, run, limits)
+    and @workings.survey.covers_for_faults(model, reach)
     and @workings.has_no_drift(run)
     and @workings.gives(@records, model, layout.plans, target_q / run.header.q)
     and @workings.gives_totals(@totals, model, layout, target_q / run.header.q)
-    and @workings.is_told_by(@dead_taps)
-    and @saturated_taps == model.filter(tap => saturates_in(run, tap)).map(tap => tap.name)
-    and are_unnamed_sensors(@unnamed_sensors, setup, run)
+    and @workings.survey.is_told_by(@dead_taps)
+    and @saturated_taps == survey.names_that_saturate(model, run)
+    and survey.are_unnamed_sensors(@unnamed_sensors, setup, run)
 }
 
 // No wall's load takes pressure from a tap that's beyond the reach of its own.
 pub spec fn Reduced.stays_within(self, model: [Tap], reach: Reach?) -> Bool {
   opaque
-  @workings.shares.size == model.size and every at, tap in model {
-    every share in @workings.shares[at] {
+  @workings.survey.shares.size == model.size and every at, tap in model {
+    every share in @workings.survey.shares[at] {
       share.source < model.size
         and cover.is_within(reach, tap.position, model[share.source].position)
     }
@@ -186,19 +114,56 @@ pub spec fn Reduced.total_records(self) -> [Record<Total>] {
   added.envelope.records
 }
 
-// Every record is of this run, the totals are of these floors, and each floor keeps time with the
+// Every record is of this run. The totals are of the same floors, each of which keeps time with the
 // base.
 pub spec fn Reduced.is_in_step(self) -> Bool {
-  every record in @records { identical(record.header, @header) }
-    and every record in @total_records() { identical(record.header, @header) }
-    and if @totals is some(added) {
-      @total_records().size == @records.size and every at, record in @records {
-        record.floor == @total_records()[@records.size - 1 - at].floor
-          and record.instants.map(load => load.time) == added.base.map(total => total.load.time)
-      }
-    } else {
-      true
+  if not every record in @records { identical(record.header, @header) } { return false }
+
+  added = @totals else return true
+  every record in added.envelope.records { identical(record.header, @header) }
+    and added.envelope.records.size == @records.size
+    and every at, record in @records {
+      record.floor == added.envelope.records[@records.size - 1 - at].floor
+        and record.instants.map(load => load.time) == added.base.map(total => total.load.time)
     }
+}
+
+// Returns the survey of a run, unless that can't be trusted.
+fn survey_of(setup: Setup, run: Run) -> Survey {
+  if run.samples.size < health.fewest_samples {
+    fail LeftOut { reason: "it has fewer than {health.fewest_samples} samples" }
+  }
+
+  if run.zeros.is_empty() { fail LeftOut { reason: "the log has no zero" } }
+
+  Survey.of(setup, run) catch e {
+    reason = match e {
+      DeadFace(dead) => "every tap on face {setup.model[dead.tap].face} is dead"
+      OutOfReach(dead) =>
+        "tap {setup.model[dead.tap].name} is dead, and no working tap on its face is within reach"
+    }
+
+    fail LeftOut { reason }
+  }
+}
+
+fn too_large(what: Str, e: TooLarge) -> LeftOut {
+  LeftOut { reason: "the {what} on floor {e.floor} at time {e.time} is too large to record" }
+}
+
+fn records_of(floors: [Floor], run: Run) -> List<Record<Load>> {
+  var records = List<Record<Load>>()
+  for floor in floors {
+    instants = floor.record(run.samples) catch e { fail too_large("load", e) }
+    records.push(Record { header: run.header, floor: floor.number, instants })
+  }
+
+  records
+}
+
+fn totals_of(layout: Layout, floors: [Floor], run: Run) -> Totals? {
+  real = try layout.real
+  totals.add_up(run.header, real.levels, floors, run.samples) catch e { fail too_large("total", e) }
 }
 
 // Loads are scaled to what they'd be at the dynamic pressure `target_q`.
@@ -231,79 +196,25 @@ pub fn reduce(setup: Setup, take run: Run, target_q: F64) -> Reduced {
       or totals.add_up failed _
   }
 
-  if run.samples.size < health.fewest_samples {
-    fail LeftOut { reason: "it has fewer than {health.fewest_samples} samples" }
-  }
+  // Sensors are judged by their raw readings, so this comes before the drift is taken out.
+  found = survey_of(setup, run)
+  saturated_taps = found.saturated_taps(setup, run)
+  unnamed_sensors = survey.find_unnamed_sensors(setup, run)
 
-  if run.zeros.is_empty() { fail LeftOut { reason: "the log has no zero" } }
-
-  sensors = tubing.wiring(setup.model.map(tap => tap.tube), run.header.run) catch _ {
-    panic("a table with a clash is refused when it's read")
-  }
-
-  faults = sensors.map(piped => {
-    if piped is some(sensor) { health.fault_of(run, sensor, setup.limits) } else { Fault.off }
-  })
-
-  shares = cover.share_areas(setup.model, faults.map(fault => fault is none), setup.reach) catch e {
-    reason = match e {
-      DeadFace(dead) => "every tap on face {setup.model[dead.tap].face} is dead"
-      OutOfReach(dead) =>
-        "tap {setup.model[dead.tap].name} is dead, and no working tap on its face is within reach"
-    }
-
-    fail LeftOut { reason }
-  }
-
-  var saturated_taps = List<Text>()
-  for at, tap in setup.model {
-    invariant saturated_taps
-      == setup.model[..at].filter(each => saturates_in(run, each)).map(each => each.name)
-
-    if faults[at] == :out_of_range
-        and sensors[at] is some(sensor)
-        and health.has_saturated(run.samples, sensor) {
-      saturated_taps.push(tap.name)
-    }
-  }
-
-  unnamed_sensors = find_unnamed_sensors(setup, run)
   runs.remove_drift(edit run.samples, run.zeros)
   scale = target_q / run.header.q
-  floors = setup.layout.plans.map(plan => Floor.new(plan, setup.model, shares, sensors, scale))
-  var records = List<Record<Load>>()
-  for floor in floors {
-    record = floor.record(run.samples) catch e {
-      fail LeftOut { reason: "the load on floor {e.floor} at time {e.time} is too large to record" }
-    }
+  floors =
+    setup.layout.plans.map(plan => Floor.new(plan, setup.model, found.shares, found.sensors, scale))
+  records = records_of(floors, run)
+  added = totals_of(setup.layout, floors, run)
 
-    records.push(Record { header: run.header, floor: floor.number, instants: record })
-  }
-
-  var added: Totals? = none
-  if setup.layout.real is some(real) {
-    added = totals.add_up(run.header, real.levels, floors, run.samples) catch e {
-      fail LeftOut {
-        reason: "the total on floor {e.floor} at time {e.time} is too large to record",
-      }
-    }
-  }
-
-  var dead_taps = List<DeadTap>()
-  for tap, found in faults {
-    fault = found else continue
-    dead_taps.push(DeadTap { tap, sensor: sensors[tap], fault, shares: shares[tap] })
-  }
-
-  spec workings = Workings { sensors, faults, shares, corrected: run.samples, floors }
-  prove workings.covers_for_faults(setup.model, setup.reach)
+  spec workings = Workings { survey: found, corrected: run.samples, floors }
   prove workings.gives(records, setup.model, setup.layout.plans, scale)
   prove workings.gives_totals(added, setup.model, setup.layout, scale)
-  prove workings.is_told_by(dead_taps)
   Reduced {
     header: run.header,
     sample_count: run.samples.size,
-    dead_taps,
+    dead_taps: found.dead_taps(),
     saturated_taps,
     unnamed_sensors,
     records,

@@ -1,3 +1,5 @@
+import ./cover { Share }
+import ./health { Limits }
 import ./scans { Scan, Time }
 
 // Two taps on one wall swap tubes for run 2, and B is off from run 3.

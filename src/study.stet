@@ -4,10 +4,11 @@ import ./load_cases { LoadCases }
 import ./loads { Load, Total }
 import ./log { Entry, Header, Progress }
 import ./notices { Notice }
-import ./reduce { DeadTap, Reduced }
+import ./reduce { Reduced }
 import ./runs { Collector }
 import ./scans { Scanner, Time }
 import ./setup { Setup }
+import ./survey { DeadTap }
 import ./taps { Tap }
 import ./tubing { RunNumber, Sensor }
 
