@@ -1,7 +1,8 @@
 // Input that can't be used is refused with exit code 2, and nothing is saved.
 import server/scenarios { read_file, run_command, write_file }
 import ../main {
-  example_log, example_taps, light_gusts, on_floors, reduce_text, refused, west_taps, with_inputs,
+  example_log, example_taps, example_walls, expect_notices, light_gusts, on_floors, reduce_text,
+  refused, west_taps, with_inputs,
 }
 
 test "input that can't be used leaves no results" with scenarios {
@@ -99,5 +100,46 @@ test "a gap in the floors is refused before a tap that's listed twice" with scen
     expect run_command(on_floors) == refused(
       "floor table: floors 1 and 2 leave a gap: one ends at 1.00000 m, and the next begins at 1.50000 m"
     )
+  })
+}
+
+// Each spoils one row of the example's table. With --floors, the first that applies is refused.
+table Flaw   | good: Str     | bad: Str      | message: Str {
+  no_name    | "S2,south"    | ",south"      | "tap: can't be blank, on line 5"
+  no_top     | "2:2,0,0.2"   | "2:2,0"       | "tap S1: it needs both a bottom and a top"
+  too_high   | "2:3,0.2,0.4" | "2:3,0.2,0.5" | "tap W2: its wall reaches outside the floors, which run from 0.00000 m to 0.40000 m"
+  no_column  | "facing"      | "fac"         | "facing: there's no column with this name (no field matches 'fac' or 'bottom' or 'top'), on line 1"
+  extra_cell | "1,,0,0.2"    | "1,,0,0.2,"   | "a row has a different number of cells than the header, on line 2"
+  bad_floor  | ",2,0.05"     | ",up,0.05"    | "floor: must be a whole number, on line 5"
+  same_name  | "W1,west"     | "W2,west"     | "tap W2: it's listed twice"
+  bad_facing | "0.3,180"     | "0.3,NaN"     | "tap W2: facing must be a number of degrees"
+  clash      | "0.02,4,"     | "0.02,1,"     | "taps W1 and S2 are both on sensor 1 in run 1"
+  two_cases  | "S1,south"    | "S1,South"    | "tap S2: faces South and south differ only in case"
+}
+
+test "of a table's flaws, those of its walls are refused first" (drawn: [Flaw; 3]) with scenarios {
+  first = drawn.min_by(flaw => Int(flaw)) else panic("three were drawn")
+  var table = "{example_walls}"
+  for flaw in Flaw.all.filter(each => drawn.has(each)) {
+    table = table.replace(flaw.good, flaw.bad)
+  }
+
+  with_inputs(table, () => {
+    expect run_command(on_floors) == refused("tap table: {first.message}")
+  })
+}
+
+test "a spreadsheet's blank row is passed over, if it has a cell for each column" with scenarios {
+  with_inputs(example_walls.replace("S1,", ",,,,,,,,,,,\nS1,"), () => {
+    expect_notices(run_command(on_floors), [])
+
+    write_file("taps", example_walls.replace("S1,", ",,\nS1,"))
+    expect run_command("taps log other --floors floors")
+      == refused("tap table: a row has a different number of cells than the header, on line 4")
+
+    // A space is enough to keep a row from being blank.
+    write_file("taps", example_walls.replace("S1,", ",, ,,,,,,,,,\nS1,"))
+    expect run_command("taps log other --floors floors")
+      == refused("tap table: tap: can't be blank, on line 4")
   })
 }
