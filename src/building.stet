@@ -52,7 +52,7 @@ pub type Building { pub readonly levels: List<Level>, pub readonly walls: List<W
 
 // Heights are read as text, so that a bad one can be blamed on its floor or its tap.
 data LevelRow { floor: Int, bottom: Text?, top: Text? }
-data WallRow { tap: taps.Name, bottom: Text?, top: Text? }
+pub data WallRow { tap: taps.Name, bottom: Text?, top: Text? }
 
 LevelRow is csv.Csv
 WallRow is csv.Csv
@@ -60,10 +60,13 @@ WallRow is csv.Csv
 fn error(owner: Str, problem: Str) -> TableError { TableError { message: "{owner}: {problem}" } }
 
 // A row or a table that stops short of its heights gets as far as `read_span`, which names it.
-fn read_rows<T: csv.Csv + Owned>(text: Str) -> List<T> {
-  options = csv.Options { header_rules: csv.HeaderRules { allow_short_rows: true } }
-  records = csv.RecordOptions { trim_cells: true, allow_missing: ["bottom", "top"] }
-  csv.decode_with<T>(text, options, records: records) catch e { fail TableError { message: "{e}" } }
+pub const row_options = csv.Options { header_rules: csv.HeaderRules { allow_short_rows: true } }
+pub const cell_options = csv.RecordOptions { trim_cells: true, allow_missing: ["bottom", "top"] }
+
+pub fn read_rows<T: csv.Csv + Owned>(text: Str) -> List<T> {
+  csv.decode_with<T>(text, row_options, records: cell_options) catch e {
+    fail TableError { message: "{e}" }
+  }
 }
 
 fn read_height(cell: Str) -> Coordinate? { taps.coordinate(try cell.to_float()) }
@@ -119,10 +122,10 @@ fn check_stacking(levels: [Level]) {
   }
 }
 
-// Reads the tap table's `bottom` and `top` columns.
-pub fn read_walls(table: Str) -> List<Wall> {
-  read_rows<WallRow>(table)
-    .map(row => Wall { tap: row.tap, span: read_span("tap {row.tap}", row.bottom, row.top) })
+pub fn walls_of(rows: [WallRow]) -> List<Wall> {
+  claim if succeeds { result.map(wall => wall.tap) == rows.map(row => row.tap) }
+
+  rows.map(row => Wall { tap: row.tap, span: read_span("tap {row.tap}", row.bottom, row.top) })
 }
 
 pub fn Building.new(take levels: List<Level>, take walls: List<Wall>) -> Building {

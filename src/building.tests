@@ -1,3 +1,5 @@
+import ./walled_rows { WalledRows }
+
 fn level(floor: Int, bottom: Coordinate, top: Coordinate) -> Level {
   Level { floor, span: Span { bottom, top } }
 }
@@ -35,7 +37,7 @@ test floors_refusal {
 
 fn walls_refusal(table: Str) -> Text {
   levels = read_levels("floor,bottom,top\n1,-1,3\n2,3,6\n")
-  _ = Building.new(levels, read_walls(table)) catch e { return e.message }
+  _ = Building.new(levels, walls_of(WalledRows.parse(table).walls)) catch e { return e.message }
   "accepted"
 }
 

@@ -95,7 +95,7 @@ pub fn Layout.of_table(model: [Tap]) -> Layout {
 
 // The real floors, whatever the tap table names.
 pub fn Layout.of_building(model: [Tap], real: Building) -> Layout {
-  require real.walls.map(wall => wall.tap) == model.map(tap => tap.name)
+  proved require real.walls.map(wall => wall.tap) == model.map(tap => tap.name)
   claim result.real is some(kept) and identical(kept, real) and result.is_for(model)
 
   Layout { plans: real.levels.map(level => plan_by_height(level, real.walls)), real }

@@ -1,3 +1,5 @@
+import ./tables
+
 const table = """
   tap,face,floor,x,y,z,facing,area,sensor,changes,bottom,top
   Low,west,7,-5,2,14,180,80,1,,10,18
@@ -13,8 +15,7 @@ test "without real floors, each tap's whole wall is on the floor that the table 
 }
 
 test "each real floor takes the pieces between its own bottom and top" {
-  levels = building.read_levels("floor,bottom,top\n-1,6,10\n11,10,14\n12,14,20\n14,20,26\n")
-  real = Building.new(levels, building.read_walls(table))
-  expect parts(Layout.of_building(taps.read_table(table), real))
+  floors = "floor,bottom,top\n-1,6,10\n11,10,14\n12,14,20\n14,20,26\n"
+  expect parts(tables.read(table, floors).layout)
     == "[(-1, []), (11, [(0, 0.5, 2)]), (12, [(0, 0.5, 2), (1, 0.25, 5)]), (14, [(1, 0.75, 3)])]"
 }

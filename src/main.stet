@@ -4,16 +4,15 @@ import error
 import file_trees { TreeWriter }
 import io
 import system
-import ./building { Building }
 import ./cover { Reach }
 import ./health { Limits, Stretch }
-import ./layout { Layout }
 import ./loads { Load, Total }
 import ./log { LogError, Parser }
 import ./reduce { Reduced }
 import ./report
 import ./setup { Setup }
 import ./study { NoSuchSensor, Study }
+import ./tables { Tower }
 import ./taps { TableError }
 import ./tubing { Sensor }
 
@@ -165,16 +164,10 @@ fn save_results(edit study: Study, options: Options) {
   })
 }
 
-// A failure's message says which file is at fault.
-fn read_building(file: cli.File, tap_table: Str) -> Building {
-  text = io.read_text(file.path()) catch e { fail TableError { message: e.unquoted() } }
-  levels = building.read_levels(text) catch e {
-    fail TableError { message: "floor table: {e.message}" }
-  }
-
-  Building.new(levels, building.read_walls(tap_table)) catch e {
-    fail TableError { message: "tap table: {e.message}" }
-  }
+fn read_tower(options: Options) -> Tower {
+  tap_table = io.read_text(options.table.path())
+  file = options.floors else return tables.read(tap_table, none)
+  tables.read(tap_table, io.read_text(file.path()))
 }
 
 fn complain(exit_code: u8, message: Str) -> u8 {
@@ -206,19 +199,11 @@ fn main() -> u8 {
   }
 
   options = cli.read<Options>("tap-reducer") catch e { return cli.report(e) }
-  text = io.read_text(options.table.path()) catch e { return complain(2, e.unquoted()) }
-
-  // The heights are read first, so that a row that stops short of them is refused by name.
-  var real: Building? = none
-  if options.floors is some(file) {
-    real = read_building(file, text) catch e { return complain(2, e.message) }
-  }
-
-  model = taps.read_table(text) catch e { return complain(2, "tap table: {e.message}") }
-  layout = if real is some(given) {
-    Layout.of_building(model, given)
-  } else {
-    Layout.of_table(model)
+  tower = read_tower(options) catch failure {
+    return match failure {
+      io.Error(e) => complain(2, e.unquoted())
+      TableError(e) => complain(2, e.message)
+    }
   }
 
   limits = Limits {
@@ -227,7 +212,8 @@ fn main() -> u8 {
     stretch: options.stretch,
   }
 
-  var study = Study.new(Setup.new(model, layout, limits, options.rounded_reach()), options.q)
+  setup = Setup.new(tower.model, tower.layout, limits, options.rounded_reach())
+  var study = Study.new(setup, options.q)
   save_results(edit study, options) catch failure {
     _ = print_notices(study)
     return match failure {

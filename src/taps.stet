@@ -26,7 +26,7 @@ pub data TableError { message: Text }
 
 pub type Name = Text where not it.is_empty(), "can't be blank"
 
-data Row {
+pub data Row {
   tap: Name,
   face: Name,
   floor: Int,
@@ -70,7 +70,7 @@ pub spec fn is_named(sensor: Sensor, taps: [Tap]) -> Bool {
 }
 
 // No wall is split into two faces just by the case of the letters A to Z.
-spec fn spells_faces_alike(taps: [Tap]) -> Bool {
+pub spec fn spells_faces_alike(taps: [Tap]) -> Bool {
   every tap in taps {
     every other in taps {
       if tap.face.lower_ascii() == other.face.lower_ascii() { tap.face == other.face }
@@ -100,14 +100,19 @@ fn check_faces(taps: [Tap]) {
   }
 }
 
-// Reads the tap table, which is CSV with a header row.
-pub fn read_table(text: Str) -> List<Tap> {
+pub const cell_options = csv.RecordOptions { trim_cells: true }
+
+// Parses the tap table, which is CSV with a header row.
+pub fn read_rows(text: Str) -> List<Row> {
+  csv.decode<Row>(text, ',', cell_options) catch e { fail TableError { message: "{e}" } }
+}
+
+pub fn read_table(text: Str) -> List<Tap> { of_rows(read_rows(text)) }
+
+pub fn of_rows(rows: [Row]) -> List<Tap> {
   claim if succeeds { not result.is_empty() and never_clash(result) }
   claim if succeeds { spells_faces_alike(result) }
-
-  rows = csv.decode<Row>(text, ',', csv.RecordOptions { trim_cells: true }) catch e {
-    fail TableError { message: "{e}" }
-  }
+  claim if succeeds { result.map(tap => tap.name) == rows.map(row => row.tap) }
 
   if rows.is_empty() { fail TableError { message: "the table has no taps" } }
 

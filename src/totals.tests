@@ -1,7 +1,7 @@
-import ./building { Building }
 import ./cover
 import ./layout { Layout }
 import ./loads { Amount, Load }
+import ./tables
 import ./taps { Tap }
 
 const columns = "tap,face,floor,x,y,z,facing,area,sensor,changes,bottom,top\n"
@@ -15,10 +15,9 @@ fn floors_of(model: [Tap], planned: Layout) -> List<Floor> {
 data Tower { levels: List<Level>, floors: List<Floor> }
 
 fn tower(tap_rows: Str, floor_rows: Str) -> Tower {
-  model = taps.read_table(columns + tap_rows)
-  levels = building.read_levels("floor,bottom,top\n{floor_rows}")
-  real = Building.new(levels, building.read_walls(columns + tap_rows))
-  Tower { levels, floors: floors_of(model, Layout.of_building(model, real)) }
+  given = tables.read(columns + tap_rows, "floor,bottom,top\n{floor_rows}")
+  real = given.layout.real else panic("it was given floors")
+  Tower { levels: real.levels, floors: floors_of(given.model, given.layout) }
 }
 
 fn Tower.totals(self, readings: [List<F64>]) -> Totals {
