@@ -1,5 +1,7 @@
 // Decides which taps are dead during a run.
+import ./bounds { Bounds, rounding }
 import ./exact { Limit }
+import ./line_fit { least_fluctuation }
 import ./runs { Run }
 import ./scans { Scan }
 import ./tubing { Sensor }
@@ -17,89 +19,6 @@ pub type Fault =
 
 // `flat_below` and `max_drift` are fractions of the run's dynamic pressure.
 pub data Limits { flat_below: F64, max_drift: F64, stretch: Stretch }
-
-// Where a measure of the written numbers has to lie, given what floats made of it.
-data Bounds { low: F64, high: F64 }
-
-fn Bounds.widened(self, by: F64) -> Bounds { Bounds { low: @low - by, high: @high + by } }
-
-// These two return none if it's too close to call, or if the floats overflowed.
-fn Bounds.are_above(self, pascals: F64) -> Bool? {
-  if @low > pascals { true } else if @high < pascals { false } else { none }
-}
-
-fn Bounds.are_under(self, pascals: F64) -> Bool? { not (try @are_above(pascals)) }
-
-// A bound on the error that 30 roundings can leave in numbers of this size, even if they underflow.
-fn rounding(size: F64) -> F64 { 4e-15 * size + 1e-300 }
-
-// What it takes to fit a straight line to some readings.
-data Sums {
-  time: F64 = 0.0,
-  pressure: F64 = 0.0,
-  time_squares: F64 = 0.0,
-  products: F64 = 0.0,
-  pressure_squares: F64 = 0.0,
-}
-
-// Measuring from one of the stretch's own samples keeps a late time or a high pressure from
-// drowning the fluctuation in rounding.
-fn Sums.of_one(sample: Scan, origin: Scan, column: Int) -> Sums {
-  time = F64(sample.time.units - origin.time.units)
-  pressure = sample.pressures[column] - origin.pressures[column]
-  Sums {
-    time,
-    pressure,
-    time_squares: time * time,
-    products: time * pressure,
-    pressure_squares: pressure * pressure,
-  }
-}
-
-fn Sums.plus(self, other: Sums) -> Sums {
-  Sums {
-    time: @time + other.time,
-    pressure: @pressure + other.pressure,
-    time_squares: @time_squares + other.time_squares,
-    products: @products + other.products,
-    pressure_squares: @pressure_squares + other.pressure_squares,
-  }
-}
-
-// The mean square of `count` readings about their best straight line. Measuring from a line keeps
-// drift or a slow leak from passing for wind.
-fn Sums.mean_square(self, count: F64) -> F64 {
-  time_spread = count * @time_squares - @time * @time
-  joint_spread = count * @products - @time * @pressure
-  pressure_spread = count * @pressure_squares - @pressure * @pressure
-
-  // Rounding can leave a perfect line's remainder just below zero.
-  (pressure_spread - joint_spread / time_spread * joint_spread).abs() / (count * count)
-}
-
-// The least RMS of any `size` samples in a row. There are so few samples that all such stretches
-// have one in common, so each is put together from its part up to that one and its part after.
-fn least_fluctuation(samples: [Scan], column: Int, size: Stretch) -> Bounds {
-  require size <= samples.size < 2 * size
-
-  common = samples[size - 1]
-  var heads = List.filled(size, Sums {})
-  for from in reverse 0..size - 1 {
-    heads[from] = heads[from + 1].plus(Sums.of_one(samples[from], common, column))
-  }
-
-  var tail = Sums {}, least = F64.infinity()
-  for from, last in samples[size - 1..] {
-    tail = tail.plus(Sums.of_one(last, common, column))
-    least = min(least, heads[from].plus(tail).mean_square(F64(size)))
-  }
-
-  // A sum of n terms rounds n times, and taking out the line can leave that error and little else.
-  error = rounding(F64(size) * (heads[0].pressure_squares + tail.pressure_squares))
-  Bounds { low: max(least - error, 0.0).sqrt(), high: (least + error).sqrt() }.widened(
-    rounding(common.pressures[column].abs())
-  )
-}
 
 fn one_sensor(scans: [Scan], column: Int) -> List<Scan> {
   scans.map(scan => Scan { time: scan.time, pressures: [scan.pressures[column]] })
@@ -119,8 +38,8 @@ fn goes_flat(samples: [Scan], zeros: [Scan], column: Int, size: Stretch, limit: 
   var corrected = one_sensor(samples, column)
   runs.remove_drift(edit corrected, one_sensor(around, column))
   largest_zero = around.map(zero => zero.pressures[column].abs()).max() else panic("one was found")
-  bounds = least_fluctuation(corrected, 0, size).widened(rounding(largest_zero))
-  bounds.are_under(limit.least_rms()) else exact.goes_flat(samples, around, column, size, limit)
+  rms = least_fluctuation(corrected, 0, size).widened(rounding(largest_zero))
+  rms.are_under(limit.least_rms()) else exact.goes_flat(samples, around, column, size, limit)
 }
 
 // Every stretch is judged, wherever it starts, so that a tube that blocks partway through is caught
@@ -138,8 +57,8 @@ fn has_flat_stretch(run: Run, column: Int, limits: Limits) -> Bool {
 
 fn is_jump(before: F64, after: F64, limit: Limit) -> Bool {
   move = (after - before).abs()
-  bounds = Bounds { low: move, high: move }.widened(rounding(before.abs() + after.abs()))
-  bounds.are_above(limit.largest_move()) else exact.is_jump(before, after, limit)
+  written = Bounds { low: move, high: move }.widened(rounding(before.abs() + after.abs()))
+  written.are_above(limit.largest_move()) else exact.is_jump(before, after, limit)
 }
 
 fn has_zero_jump(run: Run, column: Int, limits: Limits) -> Bool {
