@@ -4,8 +4,8 @@ import big { Integer }
 import ./runs
 import ./scans { Scan }
 
-// A part of a run's dynamic pressure. Both are above 0.
-pub data Limit { part: F64, q: F64 }
+// A limit, as a part of a run's dynamic pressure. Both are above 0.
+pub data PartOfQ { part: F64, q: F64 }
 
 // Readings are counted in billionths of the limit.
 const whole = 1_000_000_000
@@ -15,10 +15,10 @@ const whole = 1_000_000_000
 const leeway = 400
 
 // The pascals at which a zero's move becomes a jump.
-pub fn Limit.largest_move(self) -> F64 { @part * @q * (F64(whole + leeway) / F64(whole)) }
+pub fn PartOfQ.largest_move(self) -> F64 { @part * @q * (F64(whole + leeway) / F64(whole)) }
 
 // The pascals of RMS at which a tap becomes flat.
-pub fn Limit.least_rms(self) -> F64 { @part * @q * (F64(whole - leeway) / F64(whole)) }
+pub fn PartOfQ.least_rms(self) -> F64 { @part * @q * (F64(whole - leeway) / F64(whole)) }
 
 // A number's digits and its power of ten. A float gives back any 15 digits just as they were read.
 fn written(number: F64) -> (Int, Int) {
@@ -33,7 +33,7 @@ fn quotient(dividend: Integer, divisor: Integer) -> Integer {
   (dividend.div_rem_floor(divisor) else panic("limits and spans of time are above 0")).quotient
 }
 
-fn Limit.billionths_in(self, pressure: F64) -> Integer {
+fn PartOfQ.billionths_in(self, pressure: F64) -> Integer {
   ((digits, power), (part, part_power), (q, q_power)) =
     (written(pressure), written(@part), written(@q))
   shift = power - part_power - q_power
@@ -42,15 +42,16 @@ fn Limit.billionths_in(self, pressure: F64) -> Integer {
   quotient(dividend, divisor)
 }
 
-pub fn is_jump(before: F64, after: F64, limit: Limit) -> Bool {
+// Whether two readings are farther apart than the limit and its leeway.
+pub fn move_is_over(before: F64, after: F64, limit: PartOfQ) -> Bool {
   move = limit.billionths_in(after).sub(limit.billionths_in(before))
   move.abs().compare(Integer.from_int(whole + leeway)) > 0
 }
 
 // What a sensor would have read with no wind, by the nearest zero on each side of this sample.
-fn Limit.drift_in(self, sample: Scan, zeros: [Scan], column: Int) -> Integer {
+fn PartOfQ.drift_in(self, sample: Scan, zeros: [Scan], column: Int) -> Integer {
   match runs.zeros_around([sample], zeros) {
-    [] => Integer.from_int(0)
+    [] => panic("drift is only taken out if there's a zero")
     [only] => @billionths_in(only.pressures[column])
     [before, after, ..] => {
       start = @billionths_in(before.pressures[column])
@@ -81,14 +82,10 @@ fn spreads(xs: [Integer], ys: [Integer], size: Int) -> List<Integer> {
   found
 }
 
-// Whether any `size` samples in a row have too small an RMS about their best straight line, once
-// the drift that `zeros` show is taken out.
-pub fn goes_flat(samples: [Scan], zeros: [Scan], column: Int, size: Int, limit: Limit) -> Bool {
+// Whether any `size` samples in a row have too small an RMS about their best straight line.
+// `pressures` has each sample's, in billionths of the limit.
+fn rms_is_under(samples: [Scan], pressures: [Integer], size: Int) -> Bool {
   times = samples.map(sample => Integer.from_int(sample.time.units))
-  pressures = samples.map(
-    sample => limit.billionths_in(sample.pressures[column])
-      .sub(limit.drift_in(sample, zeros, column))
-  )
   joint_spreads = spreads(times, pressures, size)
   pressure_spreads = spreads(pressures, pressures, size)
 
@@ -100,4 +97,26 @@ pub fn goes_flat(samples: [Scan], zeros: [Scan], column: Int, size: Int, limit: 
   }
 
   false
+}
+
+// Whether any stretch of the readings, as they are, has an RMS that's under the limit.
+pub fn raw_rms_is_under(samples: [Scan], column: Int, size: Int, limit: PartOfQ) -> Bool {
+  rms_is_under(samples, samples.map(sample => limit.billionths_in(sample.pressures[column])), size)
+}
+
+// Whether any stretch has an RMS that's under the limit, once the zeros' drift is taken out.
+pub fn corrected_rms_is_under(
+  samples: [Scan],
+  zeros: [Scan],
+  column: Int,
+  size: Int,
+  limit: PartOfQ,
+) -> Bool {
+  require not zeros.is_empty()
+
+  pressures = samples.map(sample => {
+    limit.billionths_in(sample.pressures[column]).sub(limit.drift_in(sample, zeros, column))
+  })
+
+  rms_is_under(samples, pressures, size)
 }

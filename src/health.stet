@@ -1,6 +1,7 @@
-// Decides which taps are dead during a run.
+// Decides which taps are dead during a run. Floats compare a reading with a limit wherever their
+// rounding can't matter, and exact.stet settles the rest.
 import ./bounds { Bounds, rounding }
-import ./exact { Limit }
+import ./exact { PartOfQ }
 import ./line_fit { least_fluctuation }
 import ./runs { Run }
 import ./scans { Scan }
@@ -24,12 +25,20 @@ fn one_sensor(scans: [Scan], column: Int) -> List<Scan> {
   scans.map(scan => Scan { time: scan.time, pressures: [scan.pressures[column]] })
 }
 
-fn goes_flat(samples: [Scan], zeros: [Scan], column: Int, size: Stretch, limit: Limit) -> Bool {
-  is_flat_as_read = least_fluctuation(samples, column, size).are_under(limit.least_rms())
-    else exact.goes_flat(samples, [], column, size, limit)
-  if is_flat_as_read { return true }
+fn is_flat_as_read(samples: [Scan], column: Int, size: Stretch, limit: PartOfQ) -> Bool {
+  least_fluctuation(samples, column, size).are_under(limit.least_rms())
+    else exact.raw_rms_is_under(samples, column, size, limit)
+}
 
-  // Drift bends at a zero that's among the samples, so no one line takes it out.
+// Drift bends at a zero that's among the samples, so no one line takes it out. Such samples are
+// judged again once they've been corrected.
+fn is_flat_across_a_zero(
+  samples: [Scan],
+  zeros: [Scan],
+  column: Int,
+  size: Stretch,
+  limit: PartOfQ,
+) -> Bool {
   around = runs.zeros_around(samples, zeros)
   if not around.any(zero => samples[0].time < zero.time < samples[samples.size - 1].time) {
     return false
@@ -39,30 +48,32 @@ fn goes_flat(samples: [Scan], zeros: [Scan], column: Int, size: Stretch, limit: 
   runs.remove_drift(edit corrected, one_sensor(around, column))
   largest_zero = around.map(zero => zero.pressures[column].abs()).max() else panic("one was found")
   rms = least_fluctuation(corrected, 0, size).widened(rounding(largest_zero))
-  rms.are_under(limit.least_rms()) else exact.goes_flat(samples, around, column, size, limit)
+  rms.are_under(limit.least_rms())
+    else exact.corrected_rms_is_under(samples, around, column, size, limit)
 }
 
 // Every stretch is judged, wherever it starts, so that a tube that blocks partway through is caught
 // too. They're taken `size` at a time, and a run that's shorter than a stretch is judged whole.
 fn has_flat_stretch(run: Run, column: Int, limits: Limits) -> Bool {
   size = min(limits.stretch, run.samples.size)
-  limit = Limit { part: limits.flat_below, q: run.header.q }
+  limit = PartOfQ { part: limits.flat_below, q: run.header.q }
   for from in 0..=run.samples.size - size by size {
     samples = run.samples[from..].first_items(2 * size - 1)
-    if goes_flat(samples, run.zeros, column, size, limit) { return true }
+    if is_flat_as_read(samples, column, size, limit) { return true }
+    if is_flat_across_a_zero(samples, run.zeros, column, size, limit) { return true }
   }
 
   false
 }
 
-fn is_jump(before: F64, after: F64, limit: Limit) -> Bool {
+fn is_jump(before: F64, after: F64, limit: PartOfQ) -> Bool {
   move = (after - before).abs()
   written = Bounds { low: move, high: move }.widened(rounding(before.abs() + after.abs()))
-  written.are_above(limit.largest_move()) else exact.is_jump(before, after, limit)
+  written.are_above(limit.largest_move()) else exact.move_is_over(before, after, limit)
 }
 
 fn has_zero_jump(run: Run, column: Int, limits: Limits) -> Bool {
-  limit = Limit { part: limits.max_drift, q: run.header.q }
+  limit = PartOfQ { part: limits.max_drift, q: run.header.q }
   for at in 1..run.zeros.size {
     if is_jump(run.zeros[at - 1].pressures[column], run.zeros[at].pressures[column], limit) {
       return true
@@ -74,6 +85,18 @@ fn has_zero_jump(run: Run, column: Int, limits: Limits) -> Bool {
 
 fn has_gap(scans: [Scan], column: Int) -> Bool {
   scans.any(scan => not scan.pressures[column].is_finite())
+}
+
+// Whether a zero has moved by more than `pascals`, beyond any doubt. The numbers are written out
+// here, and not shared with the code, so that a slip there can't loosen the claim on `fault_of` as
+// well.
+spec fn surely_moves_past(pascals: F64, before: F64, after: F64) -> Bool {
+  // A float's rounding can be off by 1.1e-16 of its size, so 4e-15 allows for more than 30 of them.
+  // Floats lose more digits than that below 1e-308, where 1e-300 covers all that they could lose.
+  doubt = 4e-15 * (before.abs() + after.abs()) + 1e-300
+
+  // A tap may be past a limit by 0.4 millionths of it, so that one that's exactly on it is safe.
+  (after - before).abs() - doubt > pascals * 1.0000004
 }
 
 // Returns why a sensor can't be trusted during a run, or none if it's working.
@@ -89,8 +112,7 @@ pub fn fault_of(run: Run, sensor: Sensor, limits: Limits) -> Fault? {
     every at in 1..run.zeros.size {
       (before, after) =
         (run.zeros[at - 1].pressures[sensor - 1], run.zeros[at].pressures[sensor - 1])
-      least_move = (after - before).abs() - (4e-15 * (before.abs() + after.abs()) + 1e-300)
-      not (least_move > limits.max_drift * run.header.q * 1.0000004)
+      not surely_moves_past(limits.max_drift * run.header.q, before, after)
     }
   }
 

@@ -131,7 +131,7 @@ test "a leak is flat though the samples are unevenly spaced" (gaps: [u8; 6], sta
     samples.push(Scan { time, pressures: [300.0 - F64(micros) / 5000.0] })
   }
 
-  expect goes_flat(samples, [], 0, samples.size, Limit { part: 1e-4, q: 1.0 })
+  expect is_flat_as_read(samples, 0, samples.size, PartOfQ { part: 1e-4, q: 1.0 })
 }
 
 test "a run's last samples are flat only if they fill a stretch" {
