@@ -14,6 +14,12 @@ pub LoadCase is Instant {
 
     @base
   }
+
+  fn has_peak(measure: Measure) -> Bool {
+    claim result
+
+    Total.has_peak(measure)
+  }
 }
 
 // Whether this case is one sample of the run that it names, at the base and on every floor.

@@ -19,10 +19,11 @@ pub table Measure | seeks_least: Bool | is_overturning: Bool {
   my_min          | true              | true
 }
 
-// What acts at one instant. Every kind is ranked as a total is.
+// What acts at one instant. Every kind is ranked as a total is. Both the code and the claims below
+// call these two, so each kind claims what they return.
 pub trait Instant: Copy + Owned + Equal {
   as_total(self) -> Total
-  has_peak(measure: Measure) -> Bool { true }
+  has_peak(measure: Measure) -> Bool
 }
 
 Total is Instant {
@@ -30,6 +31,12 @@ Total is Instant {
     claim result == self
 
     self
+  }
+
+  fn has_peak(_measure: Measure) -> Bool {
+    claim result
+
+    true
   }
 }
 
