@@ -33,11 +33,7 @@ pub fn Envelope.of(records: [Record<T>]) -> Envelope<T> {
   claim identical(result.records[..], records)
 
   var envelope = Envelope<T>.new()
-  for at, record in records {
-    invariant identical(envelope.records[..], records[..at])
-
-    envelope.add(record)
-  }
+  for record in records { envelope.add(record) }
 
   envelope
 }

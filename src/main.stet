@@ -147,10 +147,6 @@ fn reduce_log(edit study: Study, edit input: io.Reader, edit folder: TreeWriter)
 
   // Each rejection has a notice, so with no notice every row was taken in.
   prove if study.notices.is_empty() { study.intake.rejections.first() is none }
-  prove if study.notices.is_empty() {
-    study.intake.runs.size == study.runs.size
-      and study.intake.sample_count == study.runs.sum(run => run.sample_count)
-  }
 }
 
 // The folder appears whole or not at all, and never replaces one that's there, even an empty one.

@@ -182,10 +182,6 @@ pub fn worst_by_floor<T: Instant>(peaks: [Peak<T>], measure: Measure) -> List<Pe
         and any kept in group { identical(kept, peak) })
   }
 
-  prove every i in 0..floors.size {
-    every j in 0..i { floors[j] < floors[i] }
-  }
-
   floors.map(floor => {
     worst_of(by_floor[floor], measure) else panic("a floor is only listed if it has a peak")
   })

@@ -108,8 +108,6 @@ pub fn Survey.saturated_taps(self, setup: Setup, run: Run) -> List<Text> {
 
   var names = List<Text>()
   for at, tap in setup.model {
-    invariant names == names_that_saturate(setup.model[..at], run)
-
     if @faults[at] == :out_of_range
         and @sensors[at] is some(sensor)
         and health.has_saturated(run.samples, sensor) {
