@@ -2,7 +2,8 @@
 //
 // A flaw in any wall is refused before a flaw in any tap, so that a row that stops short of its
 // heights is refused by its tap's name. `csv.decode` would stop at that row, so this goes through
-// the rows itself, and puts off what's only wrong with a tap.
+// the rows itself, and puts off what's only wrong with a tap. WallRow and Row stay two records,
+// since the refusal of a missing column lists the columns that its record doesn't use.
 import csv
 import ./building { WallRow }
 import ./taps { Row, TableError }
@@ -20,7 +21,7 @@ fn WalledRows.put_off(edit self, flaw: Str) {
   if @flaw is none { @flaw = flaw }
 }
 
-// A table with no rows has only its columns to check.
+// Given just the header, the library checks its columns, even if no row follows.
 fn WalledRows.check_header(edit self, header: Str) {
   _ = building.read_rows<WallRow>(header)
   _ = taps.read_rows(header) catch e { return @put_off(e.message) }
